@@ -1,0 +1,15 @@
+# Notes
+
+## Open questions
+- **Does "fixed" cover a cell's neighbor list?** The spec wants every entry for a changed cell updated, and fixed cells never changed. To keep both promises, `fixed="true"` covers the list too, so a cell that a fixed cell lists can't be renumbered. If only the identifier has to stay, mark the cell `fixed="pci"`.
+- **What do the real exports look like?** The spec names no vendor or schema, so README.md defines a small format. A vendor's format would replace src/exports.stet.
+- **Is a cell that's in no export retired, or is its export missing?** The program can't tell, so it assumes that the cell is on the air unless it's given `--remove-unknown`.
+
+## Rules that must always hold
+1. Two neighbors of one cell that share an identifier on the same frequency are always reported.
+2. Every one-way link, outdated entry and collision is reported, and nothing that's in order is.
+3. When a cell gets a new identifier, every entry that refers to it gets it too.
+4. A proposal creates no new clash.
+5. A fixed cell is never changed.
+6. A proposal never takes away a cart's way to a cell that exists.
+7. The change file holds exactly the changes that were audited, and no export is overwritten.
