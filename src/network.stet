@@ -1,0 +1,59 @@
+// All the stations' cells and neighbor lists, joined into one view.
+import ./radio { Signal }
+
+// A cell's name, which unlike its PCI is unique in the network.
+pub type CellId = Text
+
+// How much of a cell has to stay as it is. `everything` includes its neighbor list.
+pub type Fixed = nothing | pci | everything
+
+pub data Cell { station: Text, signal: Signal, fixed: Fixed = :nothing }
+
+// Names the entry for `to` in the neighbor list of `from`.
+pub data Link { from: CellId, to: CellId }
+
+pub fn Link.reversed(self) -> Link { Link { from: @to, to: @from } }
+
+pub type Network {
+  pub readonly cells: Map<CellId, Cell> = Map(),
+  // The signal that each entry gives. It may be outdated, or be for a cell that's in no export.
+  pub readonly entries: Map<Link, Signal> = Map(),
+  // An index of the entries, in both directions.
+  adjacent: Map<CellId, Set<CellId>> = Map(),
+}
+  claim every link, _ in @entries { @cells.has(link.from) and link.from != link.to }
+  claim every a: CellId, b: CellId {
+    (@adjacent.get(a) is some(ids) and ids.has(b))
+      == (@entries.has(Link { from: a, to: b }) or @entries.has(Link { from: b, to: a }))
+  }
+
+pub fn Network.new() -> Network { Network {} }
+
+// Returns what the cell really broadcasts, or none if it's in no export.
+pub fn Network.signal(self, id: CellId) -> Signal? { @cells.get(id)?.signal }
+
+pub fn Network.lists(self, from: CellId, to: CellId) -> Bool { @entries.has(Link { from, to }) }
+
+// One entry is enough, since radio coverage overlaps in both directions.
+pub fn Network.are_neighbors(self, a: CellId, b: CellId) -> Bool { @lists(a, b) or @lists(b, a) }
+
+pub fn Network.neighbors(self, id: CellId) -> List<CellId> {
+  claim every other: CellId { result.has(other) == @are_neighbors(id, other) }
+
+  if @adjacent.get(id) is some(ids) { ids.keys() } else { [] }
+}
+
+pub fn Network.put_cell(edit self, id: CellId, cell: Cell) { @cells[id] = cell }
+
+pub fn Network.put_entry(edit self, link: Link, signal: Signal) {
+  require @cells.has(link.from) and link.from != link.to
+  claim identical(@cells, old @cells)
+  claim @entries.get(link) == signal
+  claim every other: Link {
+    other == link or @entries.get(other) == (old @entries).get(other)
+  }
+
+  @entries[link] = signal
+  @adjacent.get_or_insert(link.from, Set()).add(link.to)
+  @adjacent.get_or_insert(link.to, Set()).add(link.from)
+}
