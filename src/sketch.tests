@@ -12,12 +12,12 @@ pub fn nr(pci: Int) -> Signal { Signal { radio: :nr, arfcn: 1, pci } }
 pub fn sketch(text: Str) -> Network {
   var network = Network.new()
   for word in text.words() {
-    (names, value) = word.cut('=')
+    (subject, value) = word.cut('=')
     given = value.map(pci => nr(pci.trim_chars(ascii_set("!*")).to_int() else panic("a bad PCI")))
-    if names.cut('-') is (a, some(b)) {
+    if subject.cut('-') is (a, some(b)) {
       network.put_entry(Link { from: a, to: b }, network.cells[b].signal)
       network.put_entry(Link { from: b, to: a }, network.cells[a].signal)
-    } else if names.cut('>') is (from, some(to)) {
+    } else if subject.cut('>') is (from, some(to)) {
       network.put_entry(Link { from, to }, given else network.cells[to].signal)
     } else {
       fixed: Fixed = if word.has('!') {
@@ -28,8 +28,45 @@ pub fn sketch(text: Str) -> Network {
         :nothing
       }
 
-      network.put_cell(names, Cell { station: "hall", signal: given else panic("no PCI"), fixed })
+      network.put_cell(subject, Cell { station: "hall", signal: given else panic("no PCI"), fixed })
     }
+  }
+
+  network
+}
+
+// Generated networks have five cells and few signals, so that they often clash.
+pub const names: List<Text> = ["a", "b", "c", "d", "e", "gone"]
+
+pub type SmallPci = Int where 0 <= it <= 2
+pub type CellNumber = Int where 0 <= it <= 4
+pub type NameNumber = Int where 0 <= it <= 5
+pub data DrawnSignal { pci: SmallPci, is_lte: Bool }
+
+pub data DrawnNetwork {
+  cells: [(DrawnSignal, Fixed?); 5],
+  // An entry with no signal is up to date.
+  entries: List<(CellNumber, NameNumber, DrawnSignal?)>,
+}
+
+fn DrawnSignal.signal(self) -> Signal {
+  Signal { ..nr(@pci), radio: if @is_lte { :lte } else { :nr } }
+}
+
+pub fn DrawnNetwork.build(self) -> Network {
+  var network = Network.new()
+  for number, (drawn, fixed) in @cells {
+    network.put_cell(names[number], Cell {
+      station: "hall",
+      signal: drawn.signal(),
+      fixed: fixed else :nothing,
+    })
+  }
+
+  for (from, to, drawn) in @entries {
+    if from == to { continue }
+    signal = drawn?.signal() else network.signal(names[to]) else nr(0)
+    network.put_entry(Link { from: names[from], to: names[to] }, signal)
   }
 
   network
