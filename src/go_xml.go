@@ -1,0 +1,97 @@
+// The Go side of go_xml.stet, whose types are added to this package when it's built.
+package main
+
+import (
+	"bytes"
+	"encoding/xml"
+	"errors"
+	"fmt"
+	"io"
+	"strings"
+)
+
+const schemaNamespace = "http://www.w3.org/2001/XMLSchema-instance"
+
+// Parse walks the tokens itself, since xml.Unmarshal silently skips what it doesn't expect.
+func Parse(document []byte) ([]Located, error) {
+	decoder := xml.NewDecoder(bytes.NewReader(bytes.TrimPrefix(document, []byte("\ufeff"))))
+	decoder.CharsetReader = readCharset
+	var elements []Located
+	depth := 0
+	for {
+		line, _ := decoder.InputPos()
+		token, err := decoder.Token()
+		if err == io.EOF {
+			break
+		}
+		if err != nil {
+			return nil, err
+		}
+
+		switch token := token.(type) {
+		case xml.StartElement:
+			if depth == 0 && len(elements) > 0 {
+				return nil, fmt.Errorf("line %d: there's a second root element", line)
+			}
+			attributes, err := readAttributes(token)
+			if err != nil {
+				return nil, fmt.Errorf("line %d: %w", line, err)
+			}
+			element := Element{Depth: depth, Name: token.Name.Local, Attributes: attributes}
+			elements = append(elements, Located{Line: line, Element: element})
+			depth++
+		case xml.EndElement:
+			depth--
+		case xml.CharData:
+			if text := bytes.TrimLeft(token, " \t\r\n"); len(text) > 0 {
+				line += bytes.Count(token[:len(token)-len(text)], []byte("\n"))
+				return nil, fmt.Errorf("line %d: there's text outside a tag", line)
+			}
+		case xml.Directive:
+			// A DOCTYPE can give attributes default values, which encoding/xml would ignore.
+			return nil, fmt.Errorf("line %d: a DOCTYPE isn't supported", line)
+		}
+	}
+
+	if len(elements) == 0 {
+		return nil, errors.New("there's no root element")
+	}
+	return elements, nil
+}
+
+// readAttributes leaves out the attributes that declare a namespace or name a schema.
+func readAttributes(start xml.StartElement) ([]Attribute, error) {
+	var attributes []Attribute
+	seen := map[string]bool{}
+	for _, attribute := range start.Attr {
+		space, name := attribute.Name.Space, attribute.Name.Local
+		if name == "xmlns" || space == "xmlns" || space == schemaNamespace {
+			continue
+		}
+		if space != "" {
+			name = space + ":" + name
+		}
+		if seen[name] {
+			return nil, fmt.Errorf("the attribute %s is given twice", name)
+		}
+		seen[name] = true
+		attributes = append(attributes, Attribute{Name: name, Value: attribute.Value})
+	}
+	return attributes, nil
+}
+
+// readCharset adds Latin-1, in which older systems write å, ä and ö, to the decoder's own UTF-8.
+func readCharset(charset string, input io.Reader) (io.Reader, error) {
+	if !strings.EqualFold(charset, "ISO-8859-1") && !strings.EqualFold(charset, "US-ASCII") {
+		return nil, errors.New("use UTF-8 or ISO-8859-1")
+	}
+	latin1, err := io.ReadAll(input)
+	if err != nil {
+		return nil, err
+	}
+	var converted bytes.Buffer
+	for _, code := range latin1 {
+		converted.WriteRune(rune(code))
+	}
+	return &converted, nil
+}
