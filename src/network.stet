@@ -32,6 +32,8 @@ pub fn Network.new() -> Network { Network {} }
 // Returns what the cell really broadcasts, or none if it's in no export.
 pub fn Network.signal(self, id: CellId) -> Signal? { @cells.get(id)?.signal }
 
+pub fn Network.is_list_fixed(self, id: CellId) -> Bool { @cells.get(id)?.fixed == :everything }
+
 pub fn Network.lists(self, from: CellId, to: CellId) -> Bool { @entries.has(Link { from, to }) }
 
 // One entry is enough, since radio coverage overlaps in both directions.
@@ -56,4 +58,17 @@ pub fn Network.put_entry(edit self, link: Link, signal: Signal) {
   @entries[link] = signal
   @adjacent.get_or_insert(link.from, Set()).add(link.to)
   @adjacent.get_or_insert(link.to, Set()).add(link.from)
+}
+
+pub fn Network.remove_entry(edit self, link: Link) {
+  claim identical(@cells, old @cells)
+  claim not @entries.has(link)
+  claim every other: Link {
+    other == link or @entries.get(other) == (old @entries).get(other)
+  }
+
+  if @entries.swap_remove(link) is not none and not @entries.has(link.reversed()) {
+    @adjacent[link.from].swap_remove(link.to)
+    @adjacent[link.to].swap_remove(link.from)
+  }
 }

@@ -16,3 +16,15 @@ test "an entry may name a cell that's in no export" {
   expect network.neighbors("a") == ["gone"]
   expect network.signal("a") == signal and network.signal("gone") is none
 }
+
+test "two cells are neighbors until both entries are removed" {
+  var network = Network.new()
+  link = Link { from: "a", to: "b" }
+  for id in ["a", "b"] { network.put_cell(id, Cell { station: "hall", signal }) }
+  network.put_entry(link, signal)
+  network.put_entry(link.reversed(), signal)
+  network.remove_entry(link)
+  expect network.neighbors("a") == ["b"]
+  network.remove_entry(link.reversed())
+  expect network.neighbors("a").is_empty() and network.neighbors("b").is_empty()
+}
