@@ -1,0 +1,69 @@
+// What any repair promises about the network before and after it. Only claims use this.
+import ./clashes { collides, confuses }
+import ./network { CellId, Link, Network }
+import ./radio { Signal }
+
+pub spec fn is_safe_change(before: Network, after: Network) -> Bool {
+  updates_every_entry(before, after)
+    and adds_no_collision(before, after)
+    and adds_no_confusion(before, after)
+    and leaves_fixed_cells(before, after)
+    and changes_only_pcis(before, after)
+    and keeps_every_way(before, after)
+}
+
+pub spec fn updates_every_entry(before: Network, after: Network) -> Bool {
+  every link: Link {
+    if after.entries.has(link) and after.signal(link.to) != before.signal(link.to) {
+      after.entries.get(link) == after.signal(link.to)
+    }
+  }
+}
+
+pub spec fn adds_no_collision(before: Network, after: Network) -> Bool {
+  every a: CellId, b: CellId, signal: Signal {
+    if collides(after, a, b, signal) { collides(before, a, b, signal) }
+  }
+}
+
+pub spec fn adds_no_confusion(before: Network, after: Network) -> Bool {
+  every cell: CellId, a: CellId, b: CellId, signal: Signal {
+    if confuses(after, cell, a, b, signal) { confuses(before, cell, a, b, signal) }
+  }
+}
+
+pub spec fn leaves_fixed_cells(before: Network, after: Network) -> Bool {
+  (every id, cell in before.cells {
+    if cell.fixed != :nothing { after.cells.get(id) == cell }
+  })
+    and every link: Link {
+      if before.cells.get(link.from) is some(cell) and cell.fixed == :everything {
+        after.entries.get(link) == before.entries.get(link)
+      }
+    }
+}
+
+// No cell is added, removed, or moved to another station or frequency.
+pub spec fn changes_only_pcis(before: Network, after: Network) -> Bool {
+  every id: CellId {
+    if before.cells.get(id) is some(was) {
+      after.cells.get(id) is some(now)
+        and now.station == was.station
+        and now.fixed == was.fixed
+        and now.signal.radio == was.signal.radio
+        and now.signal.arfcn == was.signal.arfcn
+    } else {
+      not after.cells.has(id)
+    }
+  }
+}
+
+// An entry for an exported cell is either left alone or made right.
+pub spec fn keeps_every_way(before: Network, after: Network) -> Bool {
+  every link: Link {
+    if before.cells.has(link.to) {
+      after.entries.get(link) == before.entries.get(link)
+        or after.entries.get(link) == after.signal(link.to)
+    }
+  }
+}

@@ -1,0 +1,137 @@
+// Gives one clashing cell a new PCI.
+import ./clashes { knows_by }
+import ./lists
+import ./network { Cell, CellId, Link, Network }
+import ./promises { is_safe_change }
+import ./radio { Signal }
+
+// Why a cell has to keep its PCI.
+pub type Obstacle =
+  | fixed
+  | listed_by_fixed(CellId)  // That cell's entry couldn't follow.
+  | lists_unknown(CellId)    // That cell probably has an entry too, which can't be seen.
+
+pub fn obstacle(network: Network, id: CellId) -> Obstacle? {
+  claim if result is none { may_renumber(network, id) }
+
+  if network.cells[id].fixed != :nothing { return :fixed }
+  neighbors = network.neighbors(id).sorted()
+  if neighbors.first_where(other => network.is_list_fixed(other) and network.lists(other, id))
+      is some(other) {
+    return :listed_by_fixed(other)
+  }
+
+  :lists_unknown(try neighbors.first_where(other => not network.cells.has(other)))
+}
+
+spec fn may_renumber(network: Network, id: CellId) -> Bool {
+  network.cells.get(id)?.fixed == :nothing and every other: CellId {
+    if network.lists(other, id) { not network.is_list_fixed(other) }
+  }
+}
+
+// The signals that would put this cell in a clash: its neighbors', and their other neighbors'.
+fn taken_signals(network: Network, id: CellId) -> Set<Signal> {
+  claim every signal: Signal { result.has(signal) or is_free(network, id, signal) }
+
+  var taken = Set<Signal>()
+  for cell in network.neighbors(id) + [id] { taken.extend(signals_of_others(network, cell, id)) }
+  taken
+}
+
+fn signals_of_others(network: Network, cell: CellId, id: CellId) -> List<Signal> {
+  claim every other: CellId, signal: Signal {
+    if other != id and knows_by(network, cell, other, signal) { result.has(signal) }
+  }
+
+  clashes.neighbors_by_signal(network, cell)
+    .filter((_, ids) => ids.any(other => other != id))
+    .keys()
+}
+
+spec fn is_free(network: Network, id: CellId, signal: Signal) -> Bool {
+  every cell: CellId, other: CellId {
+    if other != id and (cell == id or network.are_neighbors(id, cell)) {
+      not knows_by(network, cell, other, signal)
+    }
+  }
+}
+
+// How many cells broadcast each signal.
+pub type Usage = Map<Signal, Int>
+
+pub fn count_usage(network: Network) -> Usage {
+  var usage = Map<Signal, Int>()
+  for _, cell in network.cells { usage.increment(cell.signal) }
+  usage
+}
+
+// Prefers the least used PCI, since in an open hall a cart may hear cells that no list connects.
+fn choose_signal(current: Signal, taken: Set<Signal>, usage: Usage) -> Signal? {
+  claim if result is some(signal) {
+    not taken.has(signal) and signal.radio == current.radio and signal.arfcn == current.arfcn
+  }
+
+  List
+    .filled_by(current.radio.max_pci + 1, pci => Signal { ..current, pci })
+    .filter(signal => not taken.has(signal))
+    .min_by(signal => usage.get(signal) else 0)
+}
+
+fn set_signal(edit network: Network, id: CellId, signal: Signal) {
+  proved require may_renumber(network, id)
+  claim is_renumbered(old network, network, id, signal)
+
+  links = network.neighbors(id)
+    .map(from => Link { from, to: id })
+    .filter(link => network.entries.has(link))
+  network.put_cell(id, Cell { ..network.cells[id], signal })
+  lists.write_entries(edit network, links)
+}
+
+spec fn is_renumbered(before: Network, after: Network, id: CellId, signal: Signal) -> Bool {
+  before.cells.get(id) is some(cell)
+    and after.cells.get(id) == Cell { ..cell, signal }
+    and (every other: CellId {
+      other == id or after.cells.get(other) == before.cells.get(other)
+    })
+    and every link: Link {
+      if link.to == id and before.entries.has(link) {
+        after.entries.get(link) == signal
+      } else {
+        after.entries.get(link) == before.entries.get(link)
+      }
+    }
+}
+
+// Returns false, with nothing changed, if the cell is in no clash or can't be given another PCI.
+pub fn renumber(edit network: Network, edit usage: Usage, id: CellId) -> Bool {
+  claim is_safe_change(old network, network)
+
+  if obstacle(network, id) is not none { return false }
+  current = network.cells[id].signal
+  taken = taken_signals(network, id)
+  if not taken.has(current) { return false }
+  signal = choose_signal(current, taken, usage) else return false
+  set_signal(edit network, id, signal)
+  proof free_signal_is_safe(old network, network, id, signal)
+  usage[current] -= 1
+  usage.increment(signal)
+  true
+}
+
+proof fn free_signal_is_safe(before: Network, after: Network, id: CellId, signal: Signal) {
+  require may_renumber(before, id) and is_free(before, id, signal)
+  require before.signal(id) is some(was) and was.radio == signal.radio and was.arfcn == signal.arfcn
+  require is_renumbered(before, after, id, signal)
+  claim is_safe_change(before, after)
+
+  prove every cell: CellId, other: CellId, known: Signal {
+    knows_by(after, cell, other, known)
+      == if other == id {
+        before.are_neighbors(id, cell) and known == signal
+      } else {
+        knows_by(before, cell, other, known)
+      }
+  }
+}

@@ -1,0 +1,44 @@
+import ./radio { Radio }
+import ./sketch { nr, sketch }
+
+fn renumbered(take network: Network, id: CellId) -> Network? {
+  var usage = count_usage(network)
+  if renumber(edit network, edit usage, id) { network } else { none }
+}
+
+test "every entry follows the new PCI, even one with no way back" {
+  expect renumbered(sketch("a=0 b=0 c=1* a-b c>a=9"), "a") == sketch("a=2 b=0 c=1* a-b c>a")
+}
+
+test "a cell that's in no clash keeps its PCI" {
+  expect renumbered(sketch("a=0 b=1 c=1 a-b a-c"), "a") is none
+}
+
+test "the new PCI isn't one that a neighbor has in a stale entry" {
+  network = sketch("a=0 b=0! c=9 a>b b>c=1 b>gone=2")
+  expect renumbered(network, "a")?.signal("a") == nr(3)
+}
+
+test "an unused PCI is preferred to one that's used far away" {
+  expect renumbered(sketch("a=0 b=0 far=1 a-b"), "a")?.signal("a") == nr(2)
+}
+
+test "each obstacle stops a renumbering" {
+  (text, expected) = each(
+    ("a=0! b=0 a-b", Obstacle.fixed),
+    ("a=0* b=0 a-b", Obstacle.fixed),
+    ("a=0 b=0! a-b", Obstacle.listed_by_fixed("b")),
+    ("a=0 b=0 a-b a>gone=7", Obstacle.lists_unknown("gone")),
+  )
+  expect obstacle(sketch(text), "a") == expected
+  expect renumbered(sketch(text), "a") is none
+}
+
+test "a radio's last PCI can be chosen, and then there are none" {
+  (radio, last) = each((Radio.lte, 503), (Radio.nr, 1007))
+  current = Signal { radio, arfcn: 1, pci: 0 }
+  var taken = Set.of(List.filled_by(last, pci => Signal { ..current, pci }))
+  expect choose_signal(current, taken, Map())?.pci == last
+  taken.add(Signal { ..current, pci: last })
+  expect choose_signal(current, taken, Map()) is none
+}
