@@ -68,7 +68,13 @@ pub fn Network.remove_entry(edit self, link: Link) {
   }
 
   if @entries.swap_remove(link) is not none and not @entries.has(link.reversed()) {
-    @adjacent[link.from].swap_remove(link.to)
-    @adjacent[link.to].swap_remove(link.from)
+    unlink(edit @adjacent, link.from, link.to)
+    unlink(edit @adjacent, link.to, link.from)
   }
+}
+
+// Leaves no empty set behind, so that networks with the same cells and entries are equal.
+fn unlink(edit adjacent: Map<CellId, Set<CellId>>, id: CellId, other: CellId) {
+  adjacent[id].swap_remove(other)
+  if adjacent[id].is_empty() { adjacent.swap_remove(id) }
 }

@@ -67,3 +67,8 @@ pub spec fn keeps_every_way(before: Network, after: Network) -> Bool {
     }
   }
 }
+
+pub proof fn safe_changes_add_up(first: Network, second: Network, third: Network) {
+  require is_safe_change(first, second) and is_safe_change(second, third)
+  claim is_safe_change(first, third)
+}

@@ -107,6 +107,7 @@ spec fn is_renumbered(before: Network, after: Network, id: CellId, signal: Signa
 // Returns false, with nothing changed, if the cell is in no clash or can't be given another PCI.
 pub fn renumber(edit network: Network, edit usage: Usage, id: CellId) -> Bool {
   claim is_safe_change(old network, network)
+  claim every link: Link { network.entries.has(link) == (old network).entries.has(link) }
 
   if obstacle(network, id) is not none { return false }
   current = network.cells[id].signal

@@ -1,0 +1,56 @@
+import ./audit { audit }
+import ./model
+import ./network { Cell }
+import ./sketch { DrawnNetwork, nr, sketch }
+
+test "a clash that comes from a stale entry needs no new PCI" {
+  expect repair(sketch("a=1 b=2 c=3 a-b a>c=2")) == sketch("a=1 b=2 c=3 a-b a-c")
+}
+
+test "the cell that ends the most clashes is the one that moves" {
+  links = "a-x x-z z-y y-b"
+  expect repair(sketch("a=0 b=0 z=0 x=1 y=2 {links}")) == sketch("a=0 b=0 z=3 x=1 y=2 {links}")
+}
+
+test "a cell whose PCI is fixed has its neighbor moved, and its entry updated" {
+  expect repair(sketch("a=0* b=0 a-b")) == sketch("a=0* b=1 a-b")
+}
+
+test "a clash stays if ending it would change a fixed cell" {
+  network = sketch(each("a=0! b=0 a-b", "a=0* b=0* a-b", "a=0! b=1 c=1 a-b a-c"))
+  expect repair(network) == network
+}
+
+test "cells next to an unknown cell move only if it's removed" {
+  network = sketch("a=0 b=0 a-b a>gone=7 b>gone=7")
+  expect repair(network) == network
+  expect repair(network, remove_unknown: true) == sketch("a=1 b=0 a-b")
+}
+
+test "a cell with no free PCI gets the one that a later cell gives up" {
+  // Around a, every PCI is taken. z holds 2, and gives it up because of y.
+  var network = sketch("a=0 hub=0! m=1* z=2 y=2* a>hub a-m m-z z-y")
+  for pci in 3..=1007 {
+    network.put_entry(Link { from: "hub", to: "gone{pci}" }, nr(pci))
+  }
+
+  after = repair(network)
+  expect after.signal("z") == nr(3) and after.signal("a") == nr(2)
+}
+
+test "by the model, a repair adds no clash, and leaves nothing more to repair" (
+  drawn: DrawnNetwork,
+  remove_unknown: Bool,
+) {
+  before = drawn.build()
+  after = repair(before, remove_unknown)
+  expect model.mix_ups(before).has_all(model.mix_ups(after))
+  expect repair(after, remove_unknown) == after
+  if audit(before).count() == 0 { expect after == before }
+}
+
+test "with no fixed cells, everything is repaired" (drawn: DrawnNetwork) {
+  var network = drawn.build()
+  for id, cell in copy network.cells { network.put_cell(id, Cell { ..cell, fixed: :nothing }) }
+  expect audit(repair(network, remove_unknown: true)).count() == 0
+}
