@@ -95,3 +95,39 @@ func readCharset(charset string, input io.Reader) (io.Reader, error) {
 	}
 	return &converted, nil
 }
+
+// Render writes an indented UTF-8 document.
+func Render(elements []Element) string {
+	var document strings.Builder
+	encoder := xml.NewEncoder(&document)
+	encoder.Indent("", "  ")
+	var open []xml.StartElement
+	closeDownTo := func(depth int) {
+		for len(open) > depth {
+			must(encoder.EncodeToken(open[len(open)-1].End()))
+			open = open[:len(open)-1]
+		}
+	}
+
+	for _, element := range elements {
+		closeDownTo(element.Depth)
+		start := xml.StartElement{Name: xml.Name{Local: element.Name}}
+		for _, attribute := range element.Attributes {
+			name := xml.Name{Local: attribute.Name}
+			start.Attr = append(start.Attr, xml.Attr{Name: name, Value: attribute.Value})
+		}
+		must(encoder.EncodeToken(start))
+		open = append(open, start)
+	}
+
+	closeDownTo(0)
+	must(encoder.Close())
+	return xml.Header + document.String() + "\n"
+}
+
+// must panics, since encoding to memory fails only after a bug, such as an element with no name.
+func must(err error) {
+	if err != nil {
+		panic(err)
+	}
+}
