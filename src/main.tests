@@ -1,5 +1,5 @@
 // These tests run the real main, and the real Go code, on a simulated machine.
-import server/scenarios { CommandResult, run_command }
+import server/scenarios { CommandResult, read_file, run_command }
 
 fn export(cell: Str, pci: Int, neighbor: Str, neighbor_pci: Int, fixed: Str = "false") -> Text {
   """
@@ -52,4 +52,60 @@ test "nothing is audited unless every export can be read" with scenarios {
       == refusal("b-clash.xml: line 2: <cell> repeats b, which station hall-b already has")
     expect run_command("").exit_code == 2
   })
+}
+
+test "a proposal is saved, and audited again" with scenarios {
+  with_tool(() => {
+    stdout = """
+      {clash_report}
+      Proposal: 3 changes
+        a: change its PCI from 1 to 0
+        a: update the entry for b to PCI 1 on NR 1
+        b: update the entry for a to PCI 0 on NR 1
+
+      Audit after the changes: 0 findings
+
+      """
+    expect run_command("--propose one a.xml b-clash.xml") == CommandResult { exit_code: 1, stdout }
+    expect run_command("--propose two b-clash.xml a.xml") == CommandResult { exit_code: 1, stdout }
+    expect read_file("one")?.contains(`<set-pci pci="0" old-pci="1">`) == true
+    expect read_file("one") == read_file("two")
+  })
+}
+
+test "findings that the proposal leaves exit with 3" with scenarios {
+  with_tool(() => {
+    scenarios.write_file("b-fixed.xml", export("b", 1, "a", 1, fixed: "true"))
+    expect run_command("--propose one a.xml b-fixed.xml").exit_code == 3
+    expect run_command("--propose two a.xml b.xml").exit_code == 0
+  })
+}
+
+test "unknown entries are removed only on request" with scenarios {
+  with_tool(() => {
+    expect run_command("--propose one a.xml").exit_code == 3
+    expect run_command("--propose two --remove-unknown a.xml").exit_code == 1
+    expect read_file("one")?.contains("<remove-neighbor") == false
+    expect read_file("two")?.contains("<remove-neighbor") == true
+    expect run_command("--remove-unknown a.xml").exit_code == 2
+  })
+}
+
+test "an export that's taken for the change file isn't overwritten" with scenarios {
+  with_tool(() => {
+    ran = run_command("--propose a.xml b.xml")
+    expect ran.exit_code == 2
+    expect ran.stderr == "cell-audit: can't write the change file: a.xml: it already exists\n"
+    expect read_file("a.xml") == export("a", 1, "b", 2)
+  })
+}
+
+test "whatever fails, the change file is whole or absent" with scenarios {
+  with_tool(() => scenarios.check_all_or_nothing("--propose out a.xml b.xml"))
+}
+
+test "of two runs that write one change file, one is refused" with scenarios {
+  with_tool(
+    () => scenarios.check_concurrent("--propose out a.xml b.xml", "--propose out a.xml b-clash.xml")
+  )
 }

@@ -55,7 +55,7 @@ fn resolve_clashes(edit network: Network) {
 
 // A new PCI interrupts a cell's service, so the cells that end the most clashes come first. A tie
 // goes to the one with fewer neighbors to update.
-fn clashing_cells(network: Network) -> List<CellId> {
+pub fn clashing_cells(network: Network) -> List<CellId> {
   members = clashes.collisions(network)
       .keys()
       .flat_map(found => [found.first, found.second].map(id => (id, found.signal)))

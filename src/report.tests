@@ -1,4 +1,6 @@
-import ./sketch { sketch }
+import ./network { Cell }
+import ./proposal { propose }
+import ./sketch { nr, sketch }
 
 test "each kind of finding has its line" {
   network = sketch("d=4 c=2 b=2 a=1 a>d=2 d>a a-c a-b b>c c>gone=7")
@@ -11,4 +13,39 @@ test "each kind of finding has its line" {
       unknown: c lists gone, which is in no export
 
     """
+}
+
+test "each kind of change has its line" {
+  expect of_proposal(propose(sketch("a=0 b=0 b>a b>gone=7"), remove_unknown: true)) == """
+    Proposal: 4 changes
+      a: change its PCI from 0 to 1
+      a: add an entry for b with PCI 0 on NR 1
+      b: update the entry for a to PCI 1 on NR 1
+      b: remove the entry for gone
+
+    Audit after the changes: 0 findings
+
+    """
+}
+
+test "what remains is explained" {
+  expect of_proposal(propose(sketch("a=0! b=0 c=0 a-b c>a c>gone=7"))).ends_with("""
+    Why they remain:
+      a keeps its PCI, because it's fixed
+      b keeps its PCI, because the fixed cell a lists it
+      c keeps its PCI, because the unknown cell gone may list it
+      a keeps its neighbor list, because it's fixed
+      c keeps its unknown entries: add the missing exports, or use --remove-unknown
+
+    """)
+}
+
+test "running out of PCIs is explained" {
+  var network = sketch("a=0 hub=0* a-hub")
+  for pci in 1..=1007 {
+    network.put_entry(Link { from: "hub", to: "gone{pci}" }, nr(pci))
+  }
+
+  expect of_proposal(propose(network))
+    .contains("a keeps its PCI, because every other one is taken nearby")
 }
