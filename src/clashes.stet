@@ -20,10 +20,7 @@ pub spec fn collides(network: Network, cell: CellId, neighbor: CellId, signal: S
 }
 
 pub spec fn confuses(network: Network, cell: CellId, a: CellId, b: CellId, signal: Signal) -> Bool {
-  network.cells.has(cell)
-    and a != b
-    and knows_by(network, cell, a, signal)
-    and knows_by(network, cell, b, signal)
+  a != b and knows_by(network, cell, a, signal) and knows_by(network, cell, b, signal)
 }
 
 // Groups a cell's neighbors by the signals that it knows them by.
@@ -114,11 +111,11 @@ pub fn confusions(network: Network) -> List<Confusion> {
   // Nothing else is.
   claim every found in result { is_real(network, found) }
 
-  network.cells.keys().flat_map(cell => confusions_at(network, cell))
+  network.linked_cells().flat_map(cell => confusions_at(network, cell))
 }
 
 spec fn is_real(network: Network, found: Confusion) -> Bool {
-  network.cells.has(found.cell) and found.neighbors.size > 1 and every id: CellId {
+  found.neighbors.size > 1 and every id: CellId {
     found.neighbors.has(id) == knows_by(network, found.cell, id, found.signal)
   }
 }
@@ -135,9 +132,7 @@ fn confusions_at(network: Network, cell: CellId) -> List<Confusion> {
     }
   }
 
-  claim if network.cells.has(cell) {
-    every found in result { is_real(network, found) }
-  }
+  claim every found in result { is_real(network, found) }
 
   neighbors_by_signal(network, cell)
     .filter((_, neighbors) => neighbors.size > 1)

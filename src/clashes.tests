@@ -27,6 +27,10 @@ test "an outdated entry doesn't hide a confusion, and can cause one" {
   expect confusions(sketch("a=1 b=2 a-b a>gone=2")) == [confusion("a", 2, ["b", "gone"])]
 }
 
+test "a cell that's in no export can be confused too" {
+  expect confusions(sketch("b=2 c=2 b>gone=1 c>gone=1")) == [confusion("gone", 2, ["b", "c"])]
+}
+
 test "a PCI may be used again three cells away" {
   network = sketch("a=1 b=2 c=3 d=1 a-b b-c c-d")
   expect collisions(network).is_empty() and confusions(network).is_empty()

@@ -22,10 +22,10 @@ fn signals_of_neighbor(network: Network, cell: Str, other: Str) -> List<Signal> 
 // the cell itself, which makes it a collision.
 pub fn mix_ups(network: Network) -> Set<(Text, Text, Text, Signal)> {
   var found = Set<(Text, Text, Text, Signal)>()
-  for id, cell in network.cells {
+  for id in names {
     for a in names {
       for signal in signals_of_neighbor(network, id, a) {
-        if signal == cell.signal { found.add((id, id, a, signal)) }
+        if signal == network.cells.get(id)?.signal { found.add((id, id, a, signal)) }
         for b in names {
           if a != b and signals_of_neighbor(network, id, b).has(signal) {
             found.add((id, a, b, signal))

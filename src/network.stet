@@ -45,6 +45,15 @@ pub fn Network.neighbors(self, id: CellId) -> List<CellId> {
   if @adjacent.get(id) is some(ids) { ids.keys() } else { [] }
 }
 
+// Returns every cell that has a neighbor, including those that are in no export.
+pub fn Network.linked_cells(self) -> List<CellId> {
+  claim every id: CellId, other: CellId {
+    if @are_neighbors(id, other) { result.has(id) }
+  }
+
+  @adjacent.keys()
+}
+
 pub fn Network.put_cell(edit self, id: CellId, cell: Cell) { @cells[id] = cell }
 
 pub fn Network.put_entry(edit self, link: Link, signal: Signal) {
