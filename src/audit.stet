@@ -1,6 +1,6 @@
 // Compares the stations' views of one another, and collects everything that's wrong.
 import ./clashes { Collision, Confusion }
-import ./network { Link, Network }
+import ./network { CellId, Link, Network }
 
 pub data Findings {
   collisions: Set<Collision>,
@@ -15,6 +15,20 @@ pub fn Findings.count(self) -> Int {
 }
 
 pub fn audit(network: Network) -> Findings {
+  // The spec's first promise, stated without any of the terms or helpers that the code uses.
+  claim every cell: CellId, a: CellId, b: CellId {
+    if a != b
+        and network.entries.has(Link { from: cell, to: a })
+        and network.entries.has(Link { from: cell, to: b })
+        and network.cells.get(a) is some(first)
+        and network.cells.get(b) is some(second)
+        and first.signal == second.signal {
+      any found in result.confusions {
+        found.cell == cell and found.neighbors.has(a) and found.neighbors.has(b)
+      }
+    }
+  }
+
   Findings {
     collisions: clashes.collisions(network),
     confusions: clashes.confusions(network),
