@@ -13,3 +13,13 @@
 5. A fixed cell is never changed.
 6. A proposal never takes away a cart's way to a cell that exists.
 7. The change file holds exactly the changes that were audited, and no export is overwritten.
+
+## Other rules
+- Lists are mended before any cell is renumbered, so a clash that only a stale entry causes costs no new PCI, unless that entry has to stay.
+- The cell that's in the most clashes is renumbered first. Ties go to the one with fewer neighbors, and then by name.
+- A new PCI is the free one that's least used on that frequency, and the lowest of those. Planning rules such as PCI mod 3 aren't considered.
+- A one-way link is repaired by adding the way back. There's no limit on the length of a list.
+- The order of the exports doesn't affect the report or the change file.
+- One invalid export stops the run before anything is audited. A station may be spread over several files.
+- A DOCTYPE or text between tags is refused. Comments, namespaces and schema locations are ignored.
+- With nothing to change, `--propose` still writes a change file, with an empty `<changes>`.
