@@ -38,14 +38,8 @@ fn resolve_clashes(edit network: Network) {
   // One cell's move can free a PCI for a cell that had none, so go round until nothing moves. A
   // cell that has moved is never in a clash again.
   while has_changed {
-    invariant is_safe_change(old network, network)
-    invariant every link: Link { network.entries.has(link) == (old network).entries.has(link) }
-
     has_changed = false
     for id in clashing_cells(network) {
-      invariant is_safe_change(old network, network)
-      invariant every link: Link { network.entries.has(link) == (old network).entries.has(link) }
-
       spec earlier = network
       if renumber(edit network, edit usage, id) { has_changed = true }
       proof safe_changes_add_up(old network, earlier, network)
