@@ -1,6 +1,7 @@
 // Compares the stations' views of one another, and collects everything that's wrong.
-import ./clashes { Collision, Confusion }
+import ./clashes { Collision, Confusion, collides, confuses }
 import ./network { CellId, Link, Network }
+import ./radio { Signal }
 
 pub data Findings {
   collisions: Set<Collision>,
@@ -14,7 +15,53 @@ pub fn Findings.count(self) -> Int {
   @collisions.size + @confusions.size + @outdated.size + @one_way.size + @unknown.size
 }
 
+// The findings are every case of each of the five kinds, and nothing else.
+pub spec fn are_the_findings(network: Network, findings: Findings) -> Bool {
+  clashes.are_the_collisions(network, findings.collisions)
+    and clashes.are_the_confusions(network, findings.confusions)
+    and (every link: Link { findings.outdated.has(link) == is_outdated(network, link) })
+    and (every link: Link { findings.one_way.has(link) == is_one_way(network, link) })
+    and every link: Link { findings.unknown.has(link) == is_unknown(network, link) }
+}
+
+pub spec fn is_outdated(network: Network, link: Link) -> Bool {
+  network.entries.get(link) is some(listed)
+    and network.cells.get(link.to) is some(cell)
+    and listed != cell.signal
+}
+
+pub spec fn is_one_way(network: Network, link: Link) -> Bool {
+  network.cells.has(link.to)
+    and network.entries.has(link)
+    and not network.entries.has(Link { from: link.to, to: link.from })
+}
+
+pub spec fn is_unknown(network: Network, link: Link) -> Bool {
+  network.entries.has(link) and not network.cells.has(link.to)
+}
+
+// What a cart needs, said without the five kinds: each entry leads to a cell that broadcasts what
+// it says and lists the way back, and that's like neither the cell that it's in nor another there.
+pub spec fn is_sound(network: Network) -> Bool {
+  (every link, listed in network.entries {
+    network.cells.get(link.to)?.signal == listed
+      and network.cells.get(link.from)?.signal != listed
+      and network.entries.has(Link { from: link.to, to: link.from })
+  })
+    and every cell: CellId, a: CellId, b: CellId {
+      if a != b and network.entries.get(Link { from: cell, to: a }) is some(listed) {
+        network.entries.get(Link { from: cell, to: b }) != listed
+      }
+    }
+}
+
 pub fn audit(network: Network) -> Findings {
+  claim are_the_findings(network, result)
+  claim (result.count() == 0) == is_sound(network) by {
+    if result.count() == 0 { no_finding_means_sound(network, result) }
+    if is_sound(network) { sound_means_no_finding(network, result) }
+  }
+
   // The spec's first promise, stated without any of the terms or helpers that the code uses.
   claim every cell: CellId, a: CellId, b: CellId {
     if a != b
@@ -39,12 +86,7 @@ pub fn audit(network: Network) -> Findings {
 }
 
 pub fn outdated_entries(network: Network) -> List<Link> {
-  claim every link: Link {
-    result.has(link)
-      == (network.entries.get(link) is some(listed)
-        and network.cells.get(link.to) is some(cell)
-        and listed != cell.signal)
-  }
+  claim every link: Link { result.has(link) == is_outdated(network, link) }
 
   network.entries
     .filter((link, listed) => network.signal(link.to) is some(broadcast) and broadcast != listed)
@@ -52,12 +94,7 @@ pub fn outdated_entries(network: Network) -> List<Link> {
 }
 
 pub fn one_way_links(network: Network) -> List<Link> {
-  claim every link: Link {
-    result.has(link)
-      == (network.cells.has(link.to)
-        and network.lists(link.from, link.to)
-        and not network.lists(link.to, link.from))
-  }
+  claim every link: Link { result.has(link) == is_one_way(network, link) }
 
   network.entries
     .filter((link, _) => network.cells.has(link.to) and not network.entries.has(link.reversed()))
@@ -65,9 +102,74 @@ pub fn one_way_links(network: Network) -> List<Link> {
 }
 
 pub fn unknown_entries(network: Network) -> List<Link> {
-  claim every link: Link {
-    result.has(link) == (network.entries.has(link) and not network.cells.has(link.to))
-  }
+  claim every link: Link { result.has(link) == is_unknown(network, link) }
 
   network.entries.filter((link, _) => not network.cells.has(link.to)).keys()
+}
+
+proof fn no_finding_means_sound(network: Network, findings: Findings) {
+  require are_the_findings(network, findings) and findings.count() == 0
+  claim is_sound(network)
+
+  prove every link: Link {
+    not is_outdated(network, link)
+      and not is_one_way(network, link)
+      and not is_unknown(network, link)
+  }
+
+  prove every link, listed in network.entries {
+    not collides(network, link.from, link.to, listed)
+  } by {
+    prove not findings.collisions.has(Collision {
+      first: link.from,
+      second: link.to,
+      signal: listed,
+    })
+
+    prove not findings.collisions.has(Collision {
+      first: link.to,
+      second: link.from,
+      signal: listed,
+    })
+  }
+
+  prove every cell: CellId, a: CellId, b: CellId, signal: Signal {
+    not confuses(network, cell, a, b, signal)
+  }
+}
+
+proof fn sound_means_no_finding(network: Network, findings: Findings) {
+  require are_the_findings(network, findings) and is_sound(network)
+  claim findings.count() == 0
+
+  prove every cell: CellId, other: CellId, signal: Signal {
+    clashes.knows_by(network, cell, other, signal)
+      == (network.entries.get(Link { from: cell, to: other }) == signal)
+  }
+
+  if findings.collisions.keys().first() is some(found) {
+    prove findings.collisions.has(found)
+    prove false
+  }
+
+  if findings.confusions.first() is some(found) {
+    ids = found.neighbors.keys()
+    prove confuses(network, found.cell, ids[0], ids[1], found.signal)
+    prove false
+  }
+
+  if findings.outdated.first() is some(link) {
+    prove is_outdated(network, link)
+    prove false
+  }
+
+  if findings.one_way.first() is some(link) {
+    prove is_one_way(network, link)
+    prove false
+  }
+
+  if findings.unknown.first() is some(link) {
+    prove is_unknown(network, link)
+    prove false
+  }
 }

@@ -50,13 +50,17 @@ pub fn neighbors_by_signal(network: Network, cell: CellId) -> Map<Signal, Set<Ce
 }
 
 // Each pair is reported once, with its names in order.
-pub fn collisions(network: Network) -> Set<Collision> {
-  claim every found: Collision {
-    result.has(found)
+pub spec fn are_the_collisions(network: Network, reported: Set<Collision>) -> Bool {
+  every found: Collision {
+    reported.has(found)
       == (found.first < found.second
         and (collides(network, found.first, found.second, found.signal)
           or collides(network, found.second, found.first, found.signal)))
   }
+}
+
+pub fn collisions(network: Network) -> Set<Collision> {
+  claim are_the_collisions(network, result)
 
   var pairs = Set<Collision>()
   for id, cell in network.cells {
@@ -95,21 +99,23 @@ fn collisions_at(network: Network, cell: CellId, signal: Signal) -> List<Collisi
   })
 }
 
-pub fn confusions(network: Network) -> List<Confusion> {
-  // Two neighbors of one cell that share a signal are always reported.
-  claim every cell: CellId, a: CellId, b: CellId, signal: Signal {
-    if confuses(network, cell, a, b, signal) {
-      any found in result {
-        found.cell == cell
-          and found.signal == signal
-          and found.neighbors.has(a)
-          and found.neighbors.has(b)
+// Two neighbors of one cell that share a signal are always reported, and nothing else is.
+pub spec fn are_the_confusions(network: Network, reported: [Confusion]) -> Bool {
+  (every found in reported { is_real(network, found) })
+    and every cell: CellId, a: CellId, b: CellId, signal: Signal {
+      if confuses(network, cell, a, b, signal) {
+        any found in reported {
+          found.cell == cell
+            and found.signal == signal
+            and found.neighbors.has(a)
+            and found.neighbors.has(b)
+        }
       }
     }
-  }
+}
 
-  // Nothing else is.
-  claim every found in result { is_real(network, found) }
+pub fn confusions(network: Network) -> List<Confusion> {
+  claim are_the_confusions(network, result)
 
   network.linked_cells().flat_map(cell => confusions_at(network, cell))
 }

@@ -30,14 +30,31 @@ pub type Network {
 pub fn Network.new() -> Network { Network {} }
 
 // Returns what the cell really broadcasts, or none if it's in no export.
-pub fn Network.signal(self, id: CellId) -> Signal? { @cells.get(id)?.signal }
+pub fn Network.signal(self, id: CellId) -> Signal? {
+  // Other claims use this and the next three, so each is tied to the cells and entries here.
+  claim if @cells.get(id) is some(cell) { result == cell.signal } else { result is none }
 
-pub fn Network.is_list_fixed(self, id: CellId) -> Bool { @cells.get(id)?.fixed == :everything }
+  @cells.get(id)?.signal
+}
 
-pub fn Network.lists(self, from: CellId, to: CellId) -> Bool { @entries.has(Link { from, to }) }
+pub fn Network.is_list_fixed(self, id: CellId) -> Bool {
+  claim result == (@cells.get(id) is some(cell) and cell.fixed is :everything)
+
+  @cells.get(id)?.fixed == :everything
+}
+
+pub fn Network.lists(self, from: CellId, to: CellId) -> Bool {
+  claim result == any link, _ in @entries { link.from == from and link.to == to }
+
+  @entries.has(Link { from, to })
+}
 
 // One entry is enough, since radio coverage overlaps in both directions.
-pub fn Network.are_neighbors(self, a: CellId, b: CellId) -> Bool { @lists(a, b) or @lists(b, a) }
+pub fn Network.are_neighbors(self, a: CellId, b: CellId) -> Bool {
+  claim result == (@entries.has(Link { from: a, to: b }) or @entries.has(Link { from: b, to: a }))
+
+  @lists(a, b) or @lists(b, a)
+}
 
 pub fn Network.neighbors(self, id: CellId) -> List<CellId> {
   claim every other: CellId { result.has(other) == @are_neighbors(id, other) }
