@@ -23,6 +23,15 @@ pub spec fn confuses(network: Network, cell: CellId, a: CellId, b: CellId, signa
   a != b and knows_by(network, cell, a, signal) and knows_by(network, cell, b, signal)
 }
 
+// What the cell really broadcasts is in a collision or a confusion.
+pub spec fn is_in_clash(network: Network, id: CellId) -> Bool {
+  network.signal(id) is some(signal) and any cell: CellId, other: CellId {
+    collides(network, id, other, signal)
+      or collides(network, other, id, signal)
+      or confuses(network, cell, id, other, signal)
+  }
+}
+
 // Groups a cell's neighbors by the signals that it knows them by.
 pub fn neighbors_by_signal(network: Network, cell: CellId) -> Map<Signal, Set<CellId>> {
   claim every signal: Signal, id: CellId {

@@ -1,5 +1,5 @@
 // What any repair promises about the network before and after it. Only claims use this.
-import ./clashes { collides, confuses }
+import ./clashes { collides, confuses, is_in_clash }
 import ./network { CellId, Link, Network }
 import ./radio { Signal }
 
@@ -10,6 +10,10 @@ pub spec fn is_safe_change(before: Network, after: Network) -> Bool {
     and leaves_fixed_cells(before, after)
     and changes_only_pcis(before, after)
     and keeps_every_way(before, after)
+    and adds_no_neighbors(before, after)
+    and rewrites_no_unknown_entry(before, after)
+    and renumbers_only_in_clashes(before, after)
+    and renumbers_none_that_list_unknown(before, after)
 }
 
 pub spec fn updates_every_entry(before: Network, after: Network) -> Bool {
@@ -64,6 +68,37 @@ pub spec fn keeps_every_way(before: Network, after: Network) -> Bool {
     if before.cells.has(link.to) {
       after.entries.get(link) == before.entries.get(link)
         or after.entries.get(link) == after.signal(link.to)
+    }
+  }
+}
+
+// A new entry is only ever the way back of one that was there.
+pub spec fn adds_no_neighbors(before: Network, after: Network) -> Bool {
+  every link: Link {
+    if after.entries.has(link) { before.entries.has(link) or before.lists(link.to, link.from) }
+  }
+}
+
+// An entry for a cell that's in no export is either left alone or removed.
+pub spec fn rewrites_no_unknown_entry(before: Network, after: Network) -> Bool {
+  every link: Link {
+    if after.entries.has(link) and not before.cells.has(link.to) {
+      after.entries.get(link) == before.entries.get(link)
+    }
+  }
+}
+
+pub spec fn renumbers_only_in_clashes(before: Network, after: Network) -> Bool {
+  every id: CellId {
+    if after.signal(id) != before.signal(id) { is_in_clash(before, id) }
+  }
+}
+
+// The unknown cell probably has an entry that leads back, which no change could update.
+pub spec fn renumbers_none_that_list_unknown(before: Network, after: Network) -> Bool {
+  every link: Link {
+    if after.entries.has(link) and not after.cells.has(link.to) {
+      after.signal(link.from) == before.signal(link.from)
     }
   }
 }

@@ -1,5 +1,5 @@
 // Gives one clashing cell a new PCI.
-import ./clashes { knows_by }
+import ./clashes { is_in_clash, knows_by }
 import ./lists
 import ./network { Cell, CellId, Link, Network }
 import ./promises { is_safe_change }
@@ -12,7 +12,7 @@ pub type Obstacle =
   | lists_unknown(CellId)    // That cell probably has an entry too, which can't be seen.
 
 pub fn obstacle(network: Network, id: CellId) -> Obstacle? {
-  claim if result is none { may_renumber(network, id) }
+  claim (result is none) == may_renumber(network, id)
 
   if network.cells[id].fixed != :nothing { return :fixed }
   neighbors = network.neighbors(id).sorted()
@@ -26,22 +26,34 @@ pub fn obstacle(network: Network, id: CellId) -> Obstacle? {
 
 spec fn may_renumber(network: Network, id: CellId) -> Bool {
   network.cells.get(id)?.fixed == :nothing and every other: CellId {
-    if network.lists(other, id) { not network.is_list_fixed(other) }
+    not (network.lists(other, id) and network.is_list_fixed(other))
+      and not (network.lists(id, other) and not network.cells.has(other))
   }
 }
 
 // The signals that would put this cell in a clash: its neighbors', and their other neighbors'.
 fn taken_signals(network: Network, id: CellId) -> Set<Signal> {
-  claim every signal: Signal { result.has(signal) or is_free(network, id, signal) }
+  claim every signal: Signal { result.has(signal) != is_free(network, id, signal) }
 
   var taken = Set<Signal>()
-  for cell in network.neighbors(id) + [id] { taken.extend(signals_of_others(network, cell, id)) }
+  cells = network.neighbors(id) + [id]
+  for done, cell in cells {
+    invariant every signal: Signal {
+      taken.has(signal) == any near: CellId, other: CellId {
+        cells[..done].has(near) and other != id and knows_by(network, near, other, signal)
+      }
+    }
+
+    taken.extend(signals_of_others(network, cell, id))
+  }
+
   taken
 }
 
 fn signals_of_others(network: Network, cell: CellId, id: CellId) -> List<Signal> {
-  claim every other: CellId, signal: Signal {
-    if other != id and knows_by(network, cell, other, signal) { result.has(signal) }
+  claim every signal: Signal {
+    result.has(signal)
+      == any other: CellId { other != id and knows_by(network, cell, other, signal) }
   }
 
   clashes.neighbors_by_signal(network, cell)
@@ -85,6 +97,12 @@ fn set_signal(edit network: Network, id: CellId, signal: Signal) {
   links = network.neighbors(id)
     .map(from => Link { from, to: id })
     .filter(link => network.entries.has(link))
+
+  // This step keeps the proof quick.
+  prove every link: Link {
+    links.has(link) == (link.to == id and network.entries.has(link))
+  }
+
   network.put_cell(id, Cell { ..network.cells[id], signal })
   lists.write_entries(edit network, links)
 }
@@ -113,6 +131,7 @@ pub fn renumber(edit network: Network, edit usage: Usage, id: CellId) -> Bool {
   current = network.cells[id].signal
   taken = taken_signals(network, id)
   if not taken.has(current) { return false }
+  proof clash_means_taken(network, id, current)
   signal = choose_signal(current, taken, usage) else return false
   set_signal(edit network, id, signal)
   proof free_signal_is_safe(old network, network, id, signal)
@@ -121,8 +140,13 @@ pub fn renumber(edit network: Network, edit usage: Usage, id: CellId) -> Bool {
   true
 }
 
+proof fn clash_means_taken(network: Network, id: CellId, signal: Signal) {
+  require network.signal(id) == signal
+  claim is_in_clash(network, id) != is_free(network, id, signal)
+}
+
 proof fn free_signal_is_safe(before: Network, after: Network, id: CellId, signal: Signal) {
-  require may_renumber(before, id) and is_free(before, id, signal)
+  require may_renumber(before, id) and is_in_clash(before, id) and is_free(before, id, signal)
   require before.signal(id) is some(was) and was.radio == signal.radio and was.arfcn == signal.arfcn
   require is_renumbered(before, after, id, signal)
   claim is_safe_change(before, after)
