@@ -142,10 +142,7 @@ proof fn sound_means_no_finding(network: Network, findings: Findings) {
   require are_the_findings(network, findings) and is_sound(network)
   claim findings.count() == 0
 
-  prove every cell: CellId, other: CellId, signal: Signal {
-    clashes.knows_by(network, cell, other, signal)
-      == (network.entries.get(Link { from: cell, to: other }) == signal)
-  }
+  sound_lists_say_everything(network)
 
   if findings.collisions.keys().first() is some(found) {
     prove findings.collisions.has(found)
@@ -171,5 +168,13 @@ proof fn sound_means_no_finding(network: Network, findings: Findings) {
   if findings.unknown.first() is some(link) {
     prove is_unknown(network, link)
     prove false
+  }
+}
+
+pub proof fn sound_lists_say_everything(network: Network) {
+  require is_sound(network)
+  claim every cell: CellId, other: CellId, signal: Signal {
+    clashes.knows_by(network, cell, other, signal)
+      == (network.entries.get(Link { from: cell, to: other }) == signal)
   }
 }

@@ -22,7 +22,7 @@ pub fn between(before: Network, after: Network) -> List<Change> {
   (pci_changes(before, after) + entry_changes(before, after)).sorted_by(change => change.place())
 }
 
-spec fn is_difference(before: Network, after: Network, change: Change) -> Bool {
+pub spec fn is_difference(before: Network, after: Network, change: Change) -> Bool {
   match change {
     :pci(cell, was, now) => was != now and before.signal(cell) == was and after.signal(cell) == now
     :entry(link, was, now) =>

@@ -34,7 +34,7 @@ proof fn mending_is_safe(before: Network, after: Network) {
   }
 }
 
-pub spec fn is_mendable(network: Network, link: Link) -> Bool {
+spec fn is_mendable(network: Network, link: Link) -> Bool {
   network.cells.has(link.from)
     and network.cells.has(link.to)
     and network.are_neighbors(link.from, link.to)

@@ -1,4 +1,5 @@
 // What any repair promises about the network before and after it. Only claims use this.
+import ./audit { is_one_way, is_outdated, is_sound, is_unknown }
 import ./clashes { collides, confuses, is_in_clash }
 import ./network { CellId, Link, Network }
 import ./radio { Signal }
@@ -101,6 +102,52 @@ pub spec fn renumbers_none_that_list_unknown(before: Network, after: Network) ->
       after.signal(link.from) == before.signal(link.from)
     }
   }
+}
+
+// No entry is outdated or missing, except in a fixed list.
+pub spec fn are_lists_mended(network: Network) -> Bool {
+  every link: Link {
+    (if is_outdated(network, link) { network.is_list_fixed(link.from) })
+      and if is_one_way(network, link) { network.is_list_fixed(link.to) }
+  }
+}
+
+// An entry for a cell that's in no export goes exactly if that was asked for, and its list may
+// change.
+pub spec fn removes_unknown_on_request(before: Network, after: Network, is_asked: Bool) -> Bool {
+  every link: Link {
+    if is_unknown(before, link) {
+      after.entries.has(link) == (not is_asked or before.is_list_fixed(link.from))
+    }
+  }
+}
+
+// A cart can go this way: the entry gives what the next cell broadcasts, and neither the cell that
+// it leaves nor another of that one's neighbors could be taken for it.
+pub spec fn can_hand_over(network: Network, link: Link) -> Bool {
+  network.cells.get(link.to) is some(next)
+    and network.entries.get(link) == next.signal
+    and network.signal(link.from) != next.signal
+    and every other: CellId {
+      other == link.to or not clashes.knows_by(network, link.from, other, next.signal)
+    }
+}
+
+pub proof fn safe_changes_strand_no_cart(before: Network, after: Network) {
+  require is_safe_change(before, after)
+  claim every link: Link {
+    if can_hand_over(before, link) { can_hand_over(after, link) }
+  }
+}
+
+pub proof fn safe_changes_leave_sound_networks(before: Network, after: Network) {
+  require is_safe_change(before, after) and is_sound(before)
+  claim every id: CellId { after.signal(id) == before.signal(id) }
+  claim every link: Link { after.entries.get(link) == before.entries.get(link) }
+
+  audit.sound_lists_say_everything(before)
+  prove every id: CellId { not is_in_clash(before, id) }
+  prove every id: CellId { after.signal(id) == before.signal(id) }
 }
 
 pub proof fn safe_changes_add_up(first: Network, second: Network, third: Network) {

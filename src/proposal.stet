@@ -1,16 +1,36 @@
 // A repair, as the list of changes to make and the audit of the configuration that they lead to.
-import ./audit { Findings, audit }
-import ./changes { Change }
-import ./network { Network }
-import ./promises { is_safe_change }
+import ./audit { Findings, are_the_findings, audit, is_sound }
+import ./changes { Change, is_difference }
+import ./network { Link, Network }
+import ./promises { are_lists_mended, can_hand_over, is_safe_change, removes_unknown_on_request }
 import ./repair { repair }
 
 pub data Proposal { changes: List<Change>, after: Network, remaining: Findings }
 
 pub fn propose(before: Network, remove_unknown: Bool = false) -> Proposal {
   claim is_safe_change(before, result.after)
+  claim are_lists_mended(result.after)
+  claim removes_unknown_on_request(before, result.after, remove_unknown)
   claim result.changes == changes.between(before, result.after)
   claim result.remaining == audit(result.after)
+  claim every change: Change {
+    result.changes.has(change) == is_difference(before, result.after, change)
+  }
+
+  claim are_the_findings(result.after, result.remaining)
+
+  // No cart loses a way that worked, no entry goes unasked, and a sound network is left alone.
+  claim every link: Link {
+    if can_hand_over(before, link) { can_hand_over(result.after, link) }
+  } by {
+    promises.safe_changes_strand_no_cart(before, result.after)
+  }
+
+  claim remove_unknown or every link, _ in before.entries { result.after.entries.has(link) }
+  claim if is_sound(before) { result.changes.is_empty() } by {
+    promises.safe_changes_leave_sound_networks(before, result.after)
+    if result.changes.first() is some(change) { prove is_difference(before, result.after, change) }
+  }
 
   after = repair(before, remove_unknown)
   Proposal { changes: changes.between(before, after), remaining: audit(after), after }

@@ -2,13 +2,15 @@
 import ./clashes
 import ./lists
 import ./network { CellId, Link, Network }
-import ./promises { is_safe_change, safe_changes_add_up }
+import ./promises {
+  are_lists_mended, is_safe_change, removes_unknown_on_request, safe_changes_add_up,
+}
 import ./renumber { renumber }
 
 pub fn repair(before: Network, remove_unknown: Bool = false) -> Network {
   claim is_safe_change(before, result)
   claim are_lists_mended(result)
-  claim remove_unknown or every link, _ in before.entries { result.entries.has(link) }
+  claim removes_unknown_on_request(before, result, remove_unknown)
 
   // The lists come first, since a clash that comes from a stale entry needs no new PCI.
   var network = copy before
@@ -20,13 +22,6 @@ pub fn repair(before: Network, remove_unknown: Bool = false) -> Network {
   resolve_clashes(edit network)
   proof safe_changes_add_up(before, mended, network)
   network
-}
-
-// No entry is outdated or missing, except in a fixed list.
-spec fn are_lists_mended(network: Network) -> Bool {
-  every link: Link {
-    if lists.is_mendable(network, link) { network.entries.get(link) == network.signal(link.to) }
-  }
 }
 
 fn resolve_clashes(edit network: Network) {
