@@ -1,8 +1,9 @@
 // A repair, as the list of changes to make and the audit of the configuration that they lead to.
 import ./audit { Findings, are_the_findings, audit, is_sound }
 import ./changes { Change, is_difference }
-import ./network { Link, Network }
+import ./network { CellId, Link, Network }
 import ./promises { are_lists_mended, can_hand_over, is_safe_change, removes_unknown_on_request }
+import ./renumber { can_resolve }
 import ./repair { repair }
 
 pub data Proposal { changes: List<Change>, after: Network, remaining: Findings }
@@ -11,6 +12,7 @@ pub fn propose(before: Network, remove_unknown: Bool = false) -> Proposal {
   claim is_safe_change(before, result.after)
   claim are_lists_mended(result.after)
   claim removes_unknown_on_request(before, result.after, remove_unknown)
+  claim every id: CellId { not can_resolve(result.after, id) }
   claim result.changes == changes.between(before, result.after)
   claim result.remaining == audit(result.after)
   claim every change: Change {

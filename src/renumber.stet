@@ -13,6 +13,12 @@ pub type Obstacle =
 
 pub fn obstacle(network: Network, id: CellId) -> Obstacle? {
   claim (result is none) == may_renumber(network, id)
+  claim match result {
+    some(:fixed) => network.cells[id].fixed != :nothing
+    some(:listed_by_fixed(other)) => network.lists(other, id) and network.is_list_fixed(other)
+    some(:lists_unknown(other)) => network.lists(id, other) and not network.cells.has(other)
+    none => true
+  }
 
   if network.cells[id].fixed != :nothing { return :fixed }
   neighbors = network.neighbors(id).sorted()
@@ -69,6 +75,18 @@ spec fn is_free(network: Network, id: CellId, signal: Signal) -> Bool {
   }
 }
 
+// The cell is in a clash, it may move, and there's a PCI on its frequency that would end the clash.
+pub spec fn can_resolve(network: Network, id: CellId) -> Bool {
+  is_in_clash(network, id)
+    and may_renumber(network, id)
+    and network.signal(id) is some(current)
+    and any signal: Signal {
+      signal.radio == current.radio
+        and signal.arfcn == current.arfcn
+        and is_free(network, id, signal)
+    }
+}
+
 // How many cells broadcast each signal.
 pub type Usage = Map<Signal, Int>
 
@@ -84,10 +102,20 @@ fn choose_signal(current: Signal, taken: Set<Signal>, usage: Usage) -> Signal? {
     not taken.has(signal) and signal.radio == current.radio and signal.arfcn == current.arfcn
   }
 
-  List
-    .filled_by(current.radio.max_pci + 1, pci => Signal { ..current, pci })
-    .filter(signal => not taken.has(signal))
-    .min_by(signal => usage.get(signal) else 0)
+  claim if result is none {
+    every signal: Signal {
+      if signal.radio == current.radio and signal.arfcn == current.arfcn { taken.has(signal) }
+    }
+  }
+
+  signals = List.filled_by(current.radio.max_pci + 1, pci => Signal { ..current, pci })
+  prove every signal: Signal {
+    if signal.radio == current.radio and signal.arfcn == current.arfcn {
+      signals[signal.pci] == signal and signals.has(signal)
+    }
+  }
+
+  signals.filter(signal => not taken.has(signal)).min_by(signal => usage.get(signal) else 0)
 }
 
 fn set_signal(edit network: Network, id: CellId, signal: Signal) {
@@ -124,6 +152,8 @@ spec fn is_renumbered(before: Network, after: Network, id: CellId, signal: Signa
 
 // Returns false, with nothing changed, if the cell is in no clash or can't be given another PCI.
 pub fn renumber(edit network: Network, edit usage: Usage, id: CellId) -> Bool {
+  claim result == can_resolve(old network, id)
+  claim result or identical(network, old network)
   claim is_safe_change(old network, network)
   claim every link: Link { network.entries.has(link) == (old network).entries.has(link) }
 

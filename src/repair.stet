@@ -1,16 +1,18 @@
 // Works out the repaired configuration of a whole network.
-import ./clashes
+import ./clashes { Collision, collides, confuses, is_in_clash }
 import ./lists
 import ./network { CellId, Link, Network }
 import ./promises {
   are_lists_mended, is_safe_change, removes_unknown_on_request, safe_changes_add_up,
 }
-import ./renumber { renumber }
+import ./radio { Signal }
+import ./renumber { can_resolve, renumber }
 
 pub fn repair(before: Network, remove_unknown: Bool = false) -> Network {
   claim is_safe_change(before, result)
   claim are_lists_mended(result)
   claim removes_unknown_on_request(before, result, remove_unknown)
+  claim every id: CellId { not can_resolve(result, id) }
 
   // The lists come first, since a clash that comes from a stale entry needs no new PCI.
   var network = copy before
@@ -27,14 +29,23 @@ pub fn repair(before: Network, remove_unknown: Bool = false) -> Network {
 fn resolve_clashes(edit network: Network) {
   claim is_safe_change(old network, network)
   claim every link: Link { network.entries.has(link) == (old network).entries.has(link) }
+  claim every id: CellId { not can_resolve(network, id) }
 
   var usage = renumber.count_usage(network), has_changed = true
 
   // One cell's move can free a PCI for a cell that had none, so go round until nothing moves. A
   // cell that has moved is never in a clash again.
   while has_changed {
+    invariant has_changed or every id: CellId { not can_resolve(network, id) }
+
     has_changed = false
-    for id in clashing_cells(network) {
+    spec start = network
+    clashing = clashing_cells(network)
+    for done, id in clashing {
+      invariant has_changed
+        or (identical(network, start)
+          and every tried in clashing[..done] { not can_resolve(start, tried) })
+
       spec earlier = network
       if renumber(edit network, edit usage, id) { has_changed = true }
       proof safe_changes_add_up(old network, earlier, network)
@@ -45,17 +56,77 @@ fn resolve_clashes(edit network: Network) {
 // A new PCI interrupts a cell's service, so the cells that end the most clashes come first. A tie
 // goes to the one with fewer neighbors to update.
 pub fn clashing_cells(network: Network) -> List<CellId> {
-  members = clashes.collisions(network)
-      .keys()
-      .flat_map(found => [found.first, found.second].map(id => (id, found.signal)))
-    + clashes.confusions(network).flat_map(found => found.neighbors.map(id => (id, found.signal)))
+  claim every id: CellId { result.has(id) == is_in_clash(network, id) }
+
   var clash_counts = Map<CellId, Int>()
-  for (id, signal) in members {
+  members = colliding(network) + confused(network)
+  for done, (id, signal) in members {
+    invariant every cell: CellId {
+      clash_counts.has(cell)
+        == (network.signal(cell) is some(own) and members[..done].has((cell, own)))
+    }
+
     if network.signal(id) == signal { clash_counts.increment(id) }
   }
 
+  prove every id: CellId { clash_counts.has(id) == is_in_clash(network, id) }
   clash_counts
     .map((id, count) => (-count, network.neighbors(id).size, id))
     .sorted()
     .map(((_, _, id)) => id)
+}
+
+// Returns the two cells of each collision, with the signal that they share.
+fn colliding(network: Network) -> List<(CellId, Signal)> {
+  claim every id: CellId, signal: Signal {
+    result.has((id, signal)) == any other: CellId {
+      collides(network, id, other, signal) or collides(network, other, id, signal)
+    }
+  }
+
+  found = clashes.collisions(network).keys()
+  members =
+    found.map(pair => (pair.first, pair.signal)) + found.map(pair => (pair.second, pair.signal))
+  prove every id: CellId, other: CellId, signal: Signal {
+    if collides(network, id, other, signal) {
+      members.has((id, signal)) and members.has((other, signal))
+    }
+  } by {
+    prove found.has(Collision { first: id, second: other, signal })
+      or found.has(Collision { first: other, second: id, signal })
+  }
+
+  members
+}
+
+// Returns the neighbors in each confusion, with the signal that they share.
+fn confused(network: Network) -> List<(CellId, Signal)> {
+  claim every id: CellId, signal: Signal {
+    result.has((id, signal))
+      == any cell: CellId, other: CellId { confuses(network, cell, id, other, signal) }
+  }
+
+  all = clashes.confusions(network)
+  var members = List<(CellId, Signal)>()
+  for done, found in all {
+    invariant every id: CellId, signal: Signal {
+      members.has((id, signal))
+        == any earlier in all[..done] { earlier.signal == signal and earlier.neighbors.has(id) }
+    }
+
+    members.append(found.neighbors.keys().map(id => (id, found.signal)))
+  }
+
+  prove every found in all {
+    every id: CellId {
+      if found.neighbors.has(id) {
+        any other: CellId { confuses(network, found.cell, id, other, found.signal) }
+      }
+    }
+  } by {
+    spec ids = found.neighbors.keys()
+    prove confuses(network, found.cell, ids[0], ids[1], found.signal)
+  }
+
+  members
 }
