@@ -1,4 +1,5 @@
-// A slow, plain audit, which reads only the cells and the entries.
+// A slow, plain audit and report, which read only the cells and the entries. Keep them apart from
+// the code that they check, or one slip would change both.
 import ./network { Link, Network }
 import ./radio { Signal }
 import ./sketch { names }
@@ -36,4 +37,156 @@ pub fn mix_ups(network: Network) -> Set<(Text, Text, Text, Signal)> {
   }
 
   found
+}
+
+fn counted(count: Int, one: Str, many: Str) -> Text {
+  "{count} {if count == 1 { one } else { many }}"
+}
+
+fn described(signal: Signal) -> Text {
+  "PCI {signal.pci} on {if signal.radio is :lte { "LTE" } else { "NR" }} {signal.arfcn}"
+}
+
+fn marked(network: Network, id: Str, signal: Signal) -> Text {
+  if network.cells.get(id)?.signal == signal { id } else { "{id} (as listed)" }
+}
+
+fn clash_lines(network: Network) -> List<Text> {
+  var lines = Set<Text>()
+  all = mix_ups(network).keys()
+  for (cell, a, b, signal) in all {
+    if a == cell {
+      pair = [a, b].sorted().map(id => marked(network, id, signal))
+      lines.add("collision: neighbors {pair[0]} and {pair[1]} share {described(signal)}")
+    } else {
+      var group = names.sorted()
+        .filter(id => id != cell and signals_of_neighbor(network, cell, id).has(signal))
+        .map(id => marked(network, id, signal))
+      last = group.pop() else panic("a confusion of no cells")
+      lines.add(
+        "confusion: {cell}'s neighbors {group.join(", ")} and {last} share {described(signal)}"
+      )
+    }
+  }
+
+  lines.keys().sorted()
+}
+
+// Returns the line for each finding, in the report's order.
+pub fn finding_lines(network: Network) -> List<Text> {
+  var outdated = List<Text>(), one_way = List<Text>(), unknown = List<Text>()
+  for link, listed in network.entries {
+    start = "{link.from} lists {link.to}"
+    cell = network.cells.get(link.to) else {
+      unknown.push("unknown: {start}, which is in no export")
+      continue
+    }
+
+    if listed != cell.signal {
+      outdated.push(
+        "outdated: {start} with {described(listed)}, but it has {described(cell.signal)}"
+      )
+    }
+
+    if not network.entries.has(Link { from: link.to, to: link.from }) {
+      one_way.push("one-way: {start}, but {link.to} doesn't list {link.from}")
+    }
+  }
+
+  clash_lines(network) + outdated.sorted() + one_way.sorted() + unknown.sorted()
+}
+
+fn section(title: Str, lines: [Text], one: Str, many: Str) -> Text {
+  var text = "{title}: {counted(lines.size, one, many)}\n"
+  for line in lines { text.add("  {line}\n") }
+  text
+}
+
+pub fn audit_report(network: Network) -> Text {
+  entries = counted(network.entries.size, "neighbor entry", "neighbor entries")
+  title = "Audit of {counted(network.cells.size, "cell", "cells")} and {entries}"
+  section(title, finding_lines(network), "finding", "findings")
+}
+
+fn change_lines(before: Network, after: Network) -> List<Text> {
+  var lines = List<Text>()
+  for from in names.sorted() {
+    if before.cells.get(from) is some(was) and after.cells[from] != was {
+      lines.push("{from}: change its PCI from {was.signal.pci} to {after.cells[from].signal.pci}")
+    }
+
+    for to in names.sorted() {
+      match (before.entries.get(Link { from, to }), after.entries.get(Link { from, to })) {
+        (none, some(now)) => lines.push("{from}: add an entry for {to} with {described(now)}")
+        (some(was), some(now)) if was != now =>
+          lines.push("{from}: update the entry for {to} to {described(now)}")
+        (some(_), none) => lines.push("{from}: remove the entry for {to}")
+        else => {}
+      }
+    }
+  }
+
+  lines
+}
+
+fn has_fixed_list(network: Network, id: Str) -> Bool { network.cells.get(id)?.fixed == :everything }
+
+// A generated network is too small to run out of PCIs, so a clash stays only for these reasons.
+fn reason_to_keep_pci(network: Network, id: Str) -> Text {
+  if network.cells[id].fixed != :nothing { return "it's fixed" }
+  for from in names.sorted() {
+    if network.entries.has(Link { from, to: id }) and has_fixed_list(network, from) {
+      return "the fixed cell {from} lists it"
+    }
+  }
+
+  for to in names.sorted() {
+    if network.entries.has(Link { from: id, to }) and not network.cells.has(to) {
+      return "the unknown cell {to} may list it"
+    }
+  }
+
+  panic("{id} is left in a clash for no reason")
+}
+
+fn is_list_wrong(network: Network, from: Str) -> Bool {
+  names.any(to => {
+    is_wanted =
+      network.entries.has(Link { from, to }) or network.entries.has(Link { from: to, to: from })
+    is_wanted
+      and (network.entries.get(Link { from, to }) is none
+        or network.entries.get(Link { from, to }) != network.cells.get(to)?.signal)
+  })
+}
+
+fn reason_lines(network: Network) -> List<Text> {
+  var pcis = List<Text>(), lists = List<Text>()
+  clashes = mix_ups(network)
+  for id in network.cells.keys().sorted() {
+    own = network.cells[id].signal
+    if clashes.any(((_, a, b, signal)) => signal == own and (a == id or b == id)) {
+      pcis.push("{id} keeps its PCI, because {reason_to_keep_pci(network, id)}")
+    }
+
+    if not is_list_wrong(network, id) { continue }
+    lists.push(
+      if has_fixed_list(network, id) {
+        "{id} keeps its neighbor list, because it's fixed"
+      } else {
+        "{id} keeps its unknown entries: add the missing exports, or use --remove-unknown"
+      }
+    )
+  }
+
+  pcis + lists
+}
+
+// Returns what's printed about a proposal that turns the first network into the second.
+pub fn proposal_report(before: Network, after: Network) -> Text {
+  var text = section("Proposal", change_lines(before, after), "change", "changes")
+  remaining = finding_lines(after)
+  text.add("\n" + section("Audit after the changes", remaining, "finding", "findings"))
+  if not remaining.is_empty() { text.add("\nWhy they remain:\n") }
+  for line in reason_lines(after) { text.add("  {line}\n") }
+  text
 }

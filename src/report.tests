@@ -1,6 +1,7 @@
+import ./model
 import ./network { Cell }
 import ./proposal { propose }
-import ./sketch { nr, sketch }
+import ./sketch { DrawnNetwork, nr, sketch }
 
 test "each kind of finding has its line" {
   network = sketch("d=4 c=2 b=2 a=1 a>d=2 d>a a-c a-b b>c c>gone=7")
@@ -48,4 +49,11 @@ test "running out of PCIs is explained" {
 
   expect of_proposal(propose(network))
     .contains("a keeps its PCI, because every other one is taken nearby")
+}
+
+test "both reports are the model's" (drawn: DrawnNetwork, remove_unknown: Bool) {
+  network = drawn.build()
+  proposal = propose(network, remove_unknown)
+  expect of_audit(network, audit.audit(network)) == model.audit_report(network)
+  expect of_proposal(proposal) == model.proposal_report(network, proposal.after)
 }

@@ -35,29 +35,36 @@ pub fn sketch(text: Str) -> Network {
   network
 }
 
-// Generated networks have five cells and few signals, so that they often clash.
-pub const names: List<Text> = ["a", "b", "c", "d", "e", "gone"]
+// Generated networks have five cells and few signals, so that they often clash. The last two names
+// are in no export.
+pub const names: List<Text> = ["a", "b", "c", `Å<&"'`, "E", "gone", "lost"]
 
 pub type SmallPci = Int where 0 <= it <= 2
 pub type CellNumber = Int where 0 <= it <= 4
-pub type NameNumber = Int where 0 <= it <= 5
-pub data DrawnSignal { pci: SmallPci, is_lte: Bool }
+pub type NameNumber = Int where 0 <= it <= 6
+pub type Frequency = usual | other_radio | other_channel
+pub type Station = hall | dock | yard
+pub data DrawnSignal { pci: SmallPci, frequency: Frequency? }
 
 pub data DrawnNetwork {
-  cells: [(DrawnSignal, Fixed?); 5],
+  cells: [(DrawnSignal, Fixed?, Station); 5],
   // An entry with no signal is up to date.
   entries: List<(CellNumber, NameNumber, DrawnSignal?)>,
 }
 
 fn DrawnSignal.signal(self) -> Signal {
-  Signal { ..nr(@pci), radio: if @is_lte { :lte } else { :nr } }
+  match @frequency else :usual {
+    :usual => nr(@pci)
+    :other_radio => Signal { ..nr(@pci), radio: :lte }
+    :other_channel => Signal { ..nr(@pci), arfcn: 2 }
+  }
 }
 
 pub fn DrawnNetwork.build(self) -> Network {
   var network = Network.new()
-  for number, (drawn, fixed) in @cells {
+  for number, (drawn, fixed, station) in @cells {
     network.put_cell(names[number], Cell {
-      station: "hall",
+      station: station.name,
       signal: drawn.signal(),
       fixed: fixed else :nothing,
     })
