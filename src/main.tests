@@ -1,5 +1,8 @@
 // These tests run the real main, and the real Go code, on a simulated machine.
 import server/scenarios { CommandResult, read_file, run_command }
+import ./model
+import ./operator
+import ./sketch { DrawnNetwork, Station }
 
 fn export(cell: Str, pci: Int, neighbor: Str, neighbor_pci: Int, fixed: Str = "false") -> Text {
   """
@@ -108,4 +111,38 @@ test "of two runs that write one change file, one is refused" with scenarios {
   with_tool(
     () => scenarios.check_concurrent("--propose out a.xml b.xml", "--propose out a.xml b-clash.xml")
   )
+}
+
+// Returns the files' names, in order.
+fn write_exports(network: Network) -> List<Text> {
+  Station.all.map(station => {
+    scenarios.write_file("{station.name}.xml", operator.export_of(network, station.name))
+    "{station.name}.xml"
+  })
+}
+
+test "the report, the change file and the exit code are the model's" (
+  drawn: DrawnNetwork,
+  remove_unknown: Bool,
+) with scenarios {
+  scenarios.run(main, autostart: false, () => {
+    before = drawn.build()
+    files = write_exports(before)
+    first_report = model.audit_report(before)
+    first_code: u8 = if model.finding_lines(before).is_empty() { 0 } else { 1 }
+    expect run_command(files.join(" "))
+      == CommandResult { exit_code: first_code, stdout: first_report }
+
+    flag = if remove_unknown { "--remove-unknown" } else { "" }
+    ran = run_command("--propose one {flag} {files.join(" ")}")
+    after = operator.apply(before, read_file("one") else panic("no change file"))
+    expect after == propose(before, remove_unknown).after
+    expect ran == CommandResult {
+      exit_code: if model.finding_lines(after).is_empty() { first_code } else { 3 },
+      stdout: "{first_report}\n{model.proposal_report(before, after)}",
+    }
+
+    expect run_command("--propose two {flag} {files.reversed().join(" ")}") == ran
+    expect read_file("two") == read_file("one")
+  })
 }
