@@ -1,25 +1,51 @@
 // Writes changes as XML, grouped by the station and cell where they have to be made.
+import ./change_reading { holds_exactly, makes, read, says }
 import ./changes { Change }
 import ./go_xml { Attribute, Element, GoXml }
 import ./network { Network }
 import ./radio { Signal }
 
 pub fn render(network: Network, changes: [Change]) -> Text {
-  var elements: List<Element> = [Element { depth: 0, name: "changes", attributes: [] }]
-  by_station = changes.group_by(change => network.cells[change.place().0].station)
-  for station in by_station.keys().sorted() {
-    elements.push(Element { depth: 1, name: "station", attributes: [attribute("id", station)] })
-    for cell, cell_changes in by_station[station].group_by(change => change.place().0) {
-      elements.push(Element { depth: 2, name: "cell", attributes: [attribute("id", cell)] })
-      elements.append(cell_changes.map(change_element))
-    }
+  claim any GoXml.render(elements) returned xml {
+    xml == result and holds_exactly(elements, network, changes)
   }
 
-  GoXml.render(elements)
+  GoXml.render(document(network, changes))
+}
+
+fn document(network: Network, changes: [Change]) -> List<Element> {
+  claim holds_exactly(result, network, changes)
+
+  var elements: List<Element> = [Element { depth: 0, name: "changes", attributes: [] }]
+  var open_station: Text? = none, open_cell: Text? = none
+  ordered = changes.sorted_by(change => network.cells[change.place().0].station)
+  for done, change in ordered {
+    invariant read(elements).is_valid and read(elements).edits.size == done
+    invariant read(elements).station == open_station and read(elements).cell == open_cell
+    invariant every at in 0..done { makes(read(elements).edits[at], network, ordered[at]) }
+
+    cell = change.place().0
+    station = network.cells[cell].station
+    if open_station != station {
+      elements.push(Element { depth: 1, name: "station", attributes: [attribute("id", station)] })
+      (open_station, open_cell) = (station, none)
+    }
+
+    if open_cell != cell {
+      elements.push(Element { depth: 2, name: "cell", attributes: [attribute("id", cell)] })
+      open_cell = cell
+    }
+
+    elements.push(change_element(change))
+  }
+
+  elements
 }
 
 // Each change has the old values too, so that whoever makes it can tell if the export was stale.
 fn change_element(change: Change) -> Element {
+  claim result.depth == 3 and says(result, change)
+
   match change {
     :pci(_, was, now) => Element {
       depth: 3,
