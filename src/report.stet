@@ -9,12 +9,21 @@ import ./renumber
 import ./repair
 
 pub fn of_audit(network: Network, findings: Findings) -> Text {
+  claim result.ends_with(counted_list(finding_lines(network, findings), "finding"))
+
   cells = network.cells.size.with_noun("cell", "cells")
   entries = network.entries.size.with_noun("neighbor entry", "neighbor entries")
   findings_section("Audit of {cells} and {entries}", network, findings)
 }
 
 pub fn of_proposal(proposal: Proposal) -> Text {
+  claim result.starts_with(
+    "Proposal"
+      + counted_list(proposal.changes.map(change_line), "change")
+      + "\nAudit after the changes"
+      + counted_list(finding_lines(proposal.after, proposal.remaining), "finding")
+  )
+
   after = proposal.after
   change_count = proposal.changes.size.with_noun("change", "changes")
   var sections: List<Text> = [
@@ -28,7 +37,27 @@ pub fn of_proposal(proposal: Proposal) -> Text {
   sections.join("\n")
 }
 
+// What follows a section's title: how many lines there are, and then each of them.
+spec fn counted_list(lines: [Text], noun: Str) -> [u8] {
+  ": "
+    + decimal_with_commas(lines.size)
+    + " "
+    + noun
+    + (if lines.size == 1 { "\n" } else { "s\n" })
+    + indented(lines)
+}
+
+spec fn indented(lines: [Text]) -> [u8] { lines.flat_map(line => "  " + line.bytes + "\n") }
+
 fn change_line(change: Change) -> Text {
+  // It names the cell to edit, and ends with what's set or removed.
+  claim match change {
+    :pci(cell, _, now) => result.starts_with(cell + ": ") and result.ends_with(" {now.pci}")
+    :entry(link, _, now) => result.starts_with(link.from + ": ")
+      and result.contains(link.to)
+      and result.ends_with(if now is some(signal) { signal.text() } else { link.to })
+  }
+
   match change {
     :pci(cell, was, now) => "{cell}: change its PCI from {was.pci} to {now.pci}"
     :entry(link, none, some(now)) => "{link.from}: add an entry for {link.to} with {now}"
@@ -59,29 +88,103 @@ fn kept_list_line(network: Network, id: CellId) -> Text {
 }
 
 fn findings_section(title: Str, network: Network, findings: Findings) -> Text {
-  lines = findings.collisions.map(found => collision_line(network, found)).sorted()
+  claim result == title + counted_list(finding_lines(network, findings), "finding")
+
+  count = findings.count().with_noun("finding", "findings")
+  section("{title}: {count}", finding_lines(network, findings))
+}
+
+pub fn finding_lines(network: Network, findings: Findings) -> List<Text> {
+  // Each finding has a line that gives its kind and names its cells, and there are no others.
+  claim result.size == findings.count()
+  claim every found in findings.collisions {
+    any line in result { tells_of_collision(line, found) }
+  }
+
+  claim every found in findings.confusions {
+    any line in result { tells_of_confusion(line, found) }
+  }
+
+  claim every link in findings.outdated {
+    any line in result { tells_of(line, "outdated", link) }
+  }
+
+  claim every link in findings.one_way {
+    any line in result { tells_of(line, "one-way", link) }
+  }
+
+  claim every link in findings.unknown {
+    any line in result { tells_of(line, "unknown", link) }
+  }
+
+  findings.collisions.map(found => collision_line(network, found)).sorted()
     + findings.confusions.map(found => confusion_line(network, found)).sorted()
     + findings.outdated.map(link => outdated_line(network, link)).sorted()
     + findings.one_way.map(one_way_line).sorted()
     + findings.unknown.map(unknown_line).sorted()
-  section("{title}: {findings.count().with_noun("finding", "findings")}", lines)
+}
+
+spec fn tells_of_collision(line: Str, found: Collision) -> Bool {
+  line.starts_with("collision: ") and line.contains(found.first) and line.contains(found.second)
+}
+
+spec fn tells_of_confusion(line: Str, found: Confusion) -> Bool {
+  line.starts_with("confusion: " + found.cell) and every id in found.neighbors { line.contains(id) }
+}
+
+spec fn tells_of(line: Str, kind: Str, link: Link) -> Bool {
+  line.starts_with(kind + ": " + link.from + " lists " + link.to)
 }
 
 fn collision_line(network: Network, found: Collision) -> Text {
+  claim tells_of_collision(result, found)
+
   names = names_sharing(network, [found.first, found.second], found.signal)
   "collision: neighbors {names} share {found.signal}"
 }
 
 fn confusion_line(network: Network, found: Confusion) -> Text {
+  claim tells_of_confusion(result, found)
+
   names = names_sharing(network, found.neighbors.keys(), found.signal)
   "confusion: {found.cell}'s neighbors {names} share {found.signal}"
 }
 
 // Joins two or more names, and marks those that have the signal only according to an entry.
 fn names_sharing(network: Network, ids: [CellId], signal: Signal) -> Text {
+  claim every id in ids { result.contains(id) }
+
   names = ids.sorted().map(id => if network.signal(id) == signal { id } else { "{id} (as listed)" })
   last = names.size - 1
-  "{names[..last].join(", ")} and {names[last]}"
+  others = names[..last].join(", ")
+  text = "{others} and {names[last]}"
+  prove every at in 0..names.size { text.contains(ids.sorted()[at]) } by {
+    spec id = ids.sorted()[at]
+    prove names[at].contains(id)
+    if at < last {
+      join_keeps(names[..last], at, id)
+      both_keep(others, " and " + names[last], id)
+    } else {
+      both_keep(others + " and ", names[last], id)
+    }
+  }
+
+  text
+}
+
+proof fn join_keeps(names: [Text], at: Int, part: [u8]) {
+  require 0 <= at < names.size and names[at].bytes.contains(part)
+  claim names.join(", ").bytes.contains(part)
+
+  last = names.size - 1
+  if last == 0 { return }
+  if at < last { join_keeps(names[..last], at, part) }
+  both_keep(names[..last].join(", "), ", " + names[last], part)
+  both_keep(names[..last].join(", ") + ", ", names[last], part)
+}
+
+proof fn both_keep(head: [u8], tail: [u8], part: [u8]) {
+  claim if head.contains(part) or tail.contains(part) { (head + tail).contains(part) }
 }
 
 fn outdated_line(network: Network, link: Link) -> Text {
@@ -99,5 +202,7 @@ fn unknown_line(link: Link) -> Text {
 }
 
 fn section(heading: Str, lines: [Text]) -> Text {
+  claim result == heading + "\n" + indented(lines)
+
   "{heading}\n" + lines.map(line => "  {line}\n").join("")
 }
