@@ -2,7 +2,7 @@
 import cli
 import io
 import system
-import ./audit { audit }
+import ./audit { audit, is_sound }
 import ./change_file
 import ./exports
 import ./network { Network }
@@ -12,6 +12,9 @@ import ./report
 // No file is ever replaced. That matters for `--propose *.xml`, where the shell would make the
 // first export the change file.
 claim never uses files except [io.read, io.save_new]
+
+// Only `run` saves, so its claims cover all that's saved.
+claim never uses io.save_new except [run]
 
 // Finds clashing cell identifiers and stale neighbor entries in the stations' XML exports.
 data Options {
@@ -49,10 +52,37 @@ fn print(text: Str) {
   io.write_stdout(text) catch e { fail Failure { message: "the report is incomplete: {e}" } }
 }
 
-fn run(options: Options) -> Outcome {
-  claim if options.propose is none { io.save_new never called }
+fn run(options: Options, network: Network) -> Outcome {
+  spec first_report = report.of_audit(network, audit(network))
+  spec proposed = propose(network, options.remove_unknown)
 
-  network = read_network(options.exports)
+  // Nothing is saved but the change file for the proposal that the user asked for.
+  claim if options.propose is none { io.save_new never called }
+  claim before io.save_new(path, contents, _) {
+    options.propose is some(file)
+      and path == file.path()
+      and any change_file.render(rendered, changes) returned xml {
+        contents == xml.bytes and identical(rendered, network) and changes == proposed.changes
+      }
+  }
+
+  // A run that ends well has saved it, and has printed the reports and no more.
+  claim if succeeds and options.propose is none { io.printed() == first_report.bytes }
+  claim if succeeds and options.propose is not none {
+    io.save_new returned _ and io.printed() == first_report + "\n" + report.of_proposal(proposed)
+  }
+
+  claim if succeeds {
+    result
+      == if is_sound(network) {
+        :clean
+      } else if options.propose is none or is_sound(proposed.after) {
+        :findings
+      } else {
+        :unrepaired
+      }
+  }
+
   findings = audit(network)
   print(report.of_audit(network, findings))
   if options.propose is some(file) {
@@ -69,8 +99,30 @@ fn run(options: Options) -> Outcome {
 }
 
 fn main() -> u8 {
+  // One run is made, on the options and the exports that the user gave.
+  claim cli.read<Options> called and run.calls.size <= 1
+  claim after cli.read<Options>(_, _, _, _, _) returned _ { read_network failed _ or run called }
+  claim before run(given, network) {
+    any cli.read<Options>(_, _, _, _, _) returned asked {
+      identical(given, asked) and any read_network(files) returned joined {
+        identical(files, asked.exports[..]) and identical(joined, network)
+      }
+    }
+  }
+
+  // The exit codes are README.md's.
+  claim if read_network failed _ or run failed _ { result == 2 }
+  claim every run(_, _) returned outcome {
+    result == match outcome {
+      :clean => 0
+      :findings => 1
+      :failed => 2
+      :unrepaired => 3
+    }
+  }
+
   options = cli.read<Options>("cell-audit") catch e { return cli.report(e) }
-  outcome = run(options) catch e {
+  outcome = run(options, read_network(options.exports)) catch e {
     return io.report(Outcome.failed.exit_code, "cell-audit: {system.unquoted_line(e.message)}")
   }
 

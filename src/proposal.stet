@@ -20,6 +20,7 @@ pub fn propose(before: Network, remove_unknown: Bool = false) -> Proposal {
   }
 
   claim are_the_findings(result.after, result.remaining)
+  claim (result.remaining.count() == 0) == is_sound(result.after)
 
   // No cart loses a way that worked, no entry goes unasked, and a sound network is left alone.
   claim every link: Link {
@@ -29,7 +30,7 @@ pub fn propose(before: Network, remove_unknown: Bool = false) -> Proposal {
   }
 
   claim remove_unknown or every link, _ in before.entries { result.after.entries.has(link) }
-  claim if is_sound(before) { result.changes.is_empty() } by {
+  claim if is_sound(before) { result.changes.is_empty() and is_sound(result.after) } by {
     promises.safe_changes_leave_sound_networks(before, result.after)
     if result.changes.first() is some(change) { prove is_difference(before, result.after, change) }
   }

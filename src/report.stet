@@ -124,12 +124,37 @@ pub fn finding_lines(network: Network, findings: Findings) -> List<Text> {
     + findings.unknown.map(unknown_line).sorted()
 }
 
+// The spec's first promise, as far as the line that the user reads.
+pub proof fn shared_pcis_have_a_line(
+  network: Network,
+  findings: Findings,
+  cell: CellId,
+  a: CellId,
+  b: CellId,
+) {
+  require audit.are_the_findings(network, findings)
+  require a != b and network.lists(cell, a) and network.lists(cell, b)
+  require network.cells.has(a) and network.signal(a) == network.signal(b)
+  claim if finding_lines(network, findings) returns lines {
+    any line in lines {
+      line.starts_with("confusion: " + cell + "'s") and line.contains(a) and line.contains(b)
+    }
+  }
+
+  prove clashes.confuses(network, cell, a, b, network.cells[a].signal)
+}
+
 spec fn tells_of_collision(line: Str, found: Collision) -> Bool {
-  line.starts_with("collision: ") and line.contains(found.first) and line.contains(found.second)
+  line.starts_with("collision: ")
+    and line.contains(found.first)
+    and line.contains(found.second)
+    and line.ends_with(found.signal.text())
 }
 
 spec fn tells_of_confusion(line: Str, found: Confusion) -> Bool {
-  line.starts_with("confusion: " + found.cell) and every id in found.neighbors { line.contains(id) }
+  line.starts_with("confusion: " + found.cell + "'s")
+    and line.ends_with(found.signal.text())
+    and every id in found.neighbors { line.contains(id) }
 }
 
 spec fn tells_of(line: Str, kind: Str, link: Link) -> Bool {
