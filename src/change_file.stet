@@ -1,5 +1,5 @@
 // Writes changes as XML, grouped by the station and cell where they have to be made.
-import ./change_reading { holds_exactly, makes, read, says }
+import ./formats { holds_exactly, makes, read, says }
 import ./changes { Change }
 import ./go_xml { Attribute, Element, GoXml }
 import ./network { Network }

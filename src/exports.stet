@@ -1,7 +1,8 @@
 // Reads a station's export. It refuses whatever it doesn't know, since a misspelled `fixed` or
 // <neighbor> that was skipped would lead to a wrong proposal.
 import unicode
-import ./go_xml { Element, GoXml }
+import ./formats { adds_exactly, gives_signal, is_cell, is_entry, open_id }
+import ./go_xml { Element, GoXml, Located }
 import ./network { Cell, CellId, Fixed, Link, Network }
 import ./radio { Radio, Signal }
 
@@ -9,11 +10,25 @@ pub data InvalidExport { message: Text }
 
 // Adds the export's cells and entries to the network. After a failure, it may hold some of them.
 pub fn add_export(edit network: Network, document: [u8]) {
+  claim if succeeds {
+    any GoXml.parse(parsed) returned export {
+      parsed == document and adds_exactly(export, old network, network)
+    }
+  }
+
   elements = GoXml.parse(document) catch e { fail InvalidExport { message: e.message } }
+  add_elements(edit network, elements)
+}
+
+fn add_elements(edit network: Network, elements: [Located]) {
+  claim if succeeds { adds_exactly(elements, old network, network) }
 
   // An element comes after its parent, so these are set before they're used.
   var station = "", cell = ""
-  for located in elements {
+  for done, located in elements {
+    invariant station == open_id(elements[..done], 0) and cell == open_id(elements[..done], 1)
+    invariant adds_exactly(elements[..done], old network, network)
+
     element = located.element
     {
       match (element.depth, element.name[..]) {
@@ -34,6 +49,15 @@ fn read_station(element: Element) -> Text {
 }
 
 fn add_cell(edit network: Network, station: Str, element: Element) -> CellId {
+  claim identical(network.entries, old network.entries)
+  claim if succeeds {
+    formats.value(element, "id") == result and every id: CellId, cell: Cell {
+      (network.cells.get(id) == cell)
+        == ((old network).cells.get(id) == cell
+          or (cell.station == station and is_cell(element, id, cell)))
+    }
+  }
+
   allow_only(element, ["id", "radio", "arfcn", "pci", "fixed"])
   id = read_name(element, "id")
   if network.cells.get(id) is some(earlier) {
@@ -45,6 +69,15 @@ fn add_cell(edit network: Network, station: Str, element: Element) -> CellId {
 }
 
 fn add_entry(edit network: Network, cell: CellId, element: Element) {
+  claim identical(network.cells, old network.cells)
+  claim if succeeds {
+    every link: Link, signal: Signal {
+      (network.entries.get(link) == signal)
+        == ((old network).entries.get(link) == signal
+          or (link.from == cell and is_entry(element, link.to, signal)))
+    }
+  }
+
   allow_only(element, ["cell", "radio", "arfcn", "pci"])
   link = Link { from: cell, to: read_name(element, "cell") }
   if link.to == cell { fail invalid(element, "names its own cell, {cell}") }
@@ -56,6 +89,8 @@ fn add_entry(edit network: Network, cell: CellId, element: Element) {
 }
 
 fn read_signal(element: Element) -> Signal {
+  claim if succeeds { gives_signal(element, "radio", "arfcn", "pci", result) }
+
   radio = Radio.from_name(required(element, "radio"))
     else fail invalid(element, "needs lte or nr for radio")
   Signal {

@@ -37,6 +37,16 @@ table Outcome | exit_code: u8 {
 data Failure { message: Text }
 
 fn read_network(files: [cli.File]) -> Network {
+  // Each file is read once, and none that's invalid is passed over.
+  claim before io.read(path, _) { path == files[io.read.calls.size].path() }
+  claim before exports.add_export(_, document) {
+    last io.read returned contents and contents == document
+  }
+
+  claim if succeeds {
+    exports.add_export.calls.size == files.size and exports.add_export never failed
+  }
+
   var network = Network.new()
   for file in files {
     document = io.read(file.path()) catch e { fail Failure { message: e.unquoted() } }

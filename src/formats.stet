@@ -1,7 +1,7 @@
-// What a change file tells the person who reads it, as README.md describes. Only claims use this.
+// What a change file and an export mean, as README.md describes them. Only claims use this.
 import ./changes { Change }
-import ./go_xml { Element }
-import ./network { Network }
+import ./go_xml { Element, Located }
+import ./network { Cell, CellId, Link, Network }
 import ./radio { Signal }
 
 // There's one edit for each change, under the right station and cell, and nothing else.
@@ -68,7 +68,62 @@ pub spec fn says(element: Element, change: Change) -> Bool {
   }
 }
 
-spec fn gives_signal(element: Element, radio: Str, arfcn: Str, pci: Str, given: Signal?) -> Bool {
+// The second network has the first one's cells and entries, and the export's, and no others.
+pub spec fn adds_exactly(export: [Located], before: Network, after: Network) -> Bool {
+  (every id: CellId, cell: Cell {
+    (after.cells.get(id) == cell) == (before.cells.get(id) == cell or has_cell(export, id, cell))
+  })
+    and every link: Link, signal: Signal {
+      (after.entries.get(link) == signal)
+        == (before.entries.get(link) == signal or has_entry(export, link, signal))
+    }
+}
+
+spec fn has_cell(export: [Located], id: CellId, cell: Cell) -> Bool {
+  last = export.last()?.element else return false
+  earlier = export[..export.size - 1]
+  has_cell(earlier, id, cell)
+    or (last.depth == 1 and cell.station == open_id(earlier, 0) and is_cell(last, id, cell))
+}
+
+spec fn has_entry(export: [Located], link: Link, signal: Signal) -> Bool {
+  last = export.last()?.element else return false
+  earlier = export[..export.size - 1]
+  has_entry(earlier, link, signal)
+    or (last.depth == 2 and link.from == open_id(earlier, 1) and is_entry(last, link.to, signal))
+}
+
+// The id of the latest element at that depth, which is the one that later ones are inside.
+pub spec fn open_id(export: [Located], depth: Int) -> Text {
+  last = export.last()?.element else return ""
+  if last.depth == depth {
+    value(last, "id") else ""
+  } else {
+    open_id(export[..export.size - 1], depth)
+  }
+}
+
+pub spec fn is_cell(element: Element, id: CellId, cell: Cell) -> Bool {
+  value(element, "id") == id
+    and gives_signal(element, "radio", "arfcn", "pci", cell.signal)
+    and match cell.fixed {
+      :nothing => value(element, "fixed") is none or value(element, "fixed") == "false"
+      :pci => value(element, "fixed") == "pci"
+      :everything => value(element, "fixed") == "true"
+    }
+}
+
+pub spec fn is_entry(element: Element, to: CellId, signal: Signal) -> Bool {
+  value(element, "cell") == to and gives_signal(element, "radio", "arfcn", "pci", signal)
+}
+
+pub spec fn gives_signal(
+  element: Element,
+  radio: Str,
+  arfcn: Str,
+  pci: Str,
+  given: Signal?,
+) -> Bool {
   if given is some(signal) {
     value(element, radio) == (if signal.radio is :lte { "lte" } else { "nr" })
       and gives_number(element, arfcn, signal.arfcn)
@@ -82,6 +137,6 @@ spec fn gives_number(element: Element, name: Str, number: Int) -> Bool {
   value(element, name) is some(digits) and parsed_int(digits) == number
 }
 
-spec fn value(element: Element, name: Str) -> Text? {
+pub spec fn value(element: Element, name: Str) -> Text? {
   element.attributes.first_where(attribute => attribute.name == name)?.value
 }
