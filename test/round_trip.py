@@ -1,6 +1,7 @@
 #!/usr/bin/env python3
-"""Runs the built program on a large generated factory, makes the changes that it proposes with
-another XML library, checks the rules on the result, and audits the edited exports."""
+"""Runs the built program on a large generated factory, and makes the changes that it proposes with
+another XML library. It checks the rules on the result, and compares both audits with its own."""
+import collections
 import copy
 import itertools
 import os
@@ -82,7 +83,48 @@ def clashes(cells):
             for a, b in itertools.combinations(sorted(names), 2) if signals[a] == signals[b]}
 
 
+def entries_of(cells):
+    return {(name, entry.get("cell")): described(entry)
+            for name, cell in cells.items() for entry in cell}
+
+
+def described(element):
+    return f"PCI {element.get('pci')} on {element.get('radio').upper()} {element.get('arfcn')}"
+
+
+def expected_findings(cells):
+    """Returns the line for each finding, worked out from README.md's definitions."""
+    own = {name: described(cell) for name, cell in cells.items()}
+    entries = entries_of(cells)
+    known = collections.defaultdict(set)  # A cell and a signal, and its neighbors that have it.
+    lines = set()
+    for (name, other), listed in entries.items():
+        known[name, listed].add(other)
+        known[other, own[name]].add(name)
+        start = f"{name} lists {other}"
+        if other not in cells:
+            lines.add(f"unknown: {start}, which is in no export")
+            continue
+        known[name, own[other]].add(other)
+        if listed != own[other]:
+            lines.add(f"outdated: {start} with {listed}, but it has {own[other]}")
+        if (other, name) not in entries:
+            lines.add(f"one-way: {start}, but {other} doesn't list {name}")
+
+    def sharing(names, shared):
+        *others, last = (n if own.get(n) == shared else f"{n} (as listed)" for n in sorted(names))
+        return f"neighbors {', '.join(others)} and {last} share {shared}"
+
+    for (name, shared), others in known.items():
+        if len(others) > 1:
+            lines.add(f"confusion: {name}'s {sharing(others, shared)}")
+        if own.get(name) == shared:
+            lines.update(f"collision: {sharing([name, other], shared)}" for other in others)
+    return lines
+
+
 def check_reported(cells, findings):
+    assert sorted(findings) == sorted(f"  {line}" for line in expected_findings(cells))
     groups = {}
     for line in findings:
         kind, center, *words = line.replace(",", "").split()
@@ -90,6 +132,25 @@ def check_reported(cells, findings):
             groups.setdefault(center.removesuffix("'s"), []).append(set(words))
     for center, a, b in clashes(cells):
         assert center in (a, b) or any({a, b} <= words for words in groups[center])
+
+
+def check_lists(before, after, remove_unknown):
+    """Checks that each list that isn't fixed has its neighbors, up to date, and no other cells."""
+    was = entries_of(before)
+    wanted = {}
+    for (name, other), listed in was.items():
+        if other in after:
+            wanted[name, other] = described(after[other])
+            wanted[other, name] = described(after[name])
+        elif not remove_unknown:
+            wanted[name, other] = listed
+            assert signal(after[name]) == signal(before[name])
+
+    def unfixed(entries):
+        return {link: value for link, value in entries.items()
+                if before[link[0]].get("fixed") != "true"}
+
+    assert unfixed(entries_of(after)) == unfixed(wanted)
 
 
 def check_rules(before, after):
@@ -105,10 +166,15 @@ def check_rules(before, after):
 
 factory = make_factory()
 for path, options in [("kept.xml", []), ("removed.xml", ["--remove-unknown"])]:
-    code, (findings, _, remaining, _) = run(factory, "--propose", path, *options)
+    code, (findings, proposed, remaining, _) = run(factory, "--propose", path, *options)
     assert code == 3
     check_reported(cells_of(factory), findings)
+    assert len({line.split()[0] for line in findings}) == 5
     changed = copy.deepcopy(factory)
-    apply(ET.parse(path).getroot(), changed)
+    changes = ET.parse(path).getroot()
+    assert len(changes.findall("station/cell/*")) == len(proposed)
+    apply(changes, changed)
     check_rules(cells_of(factory), cells_of(changed))
+    check_lists(cells_of(factory), cells_of(changed), remove_unknown=bool(options))
+    check_reported(cells_of(changed), remaining)
     assert run(changed) == (1, [remaining])
