@@ -8,16 +8,20 @@ import (
 	"fmt"
 	"io"
 	"strings"
+	"unicode"
 )
 
 const schemaNamespace = "http://www.w3.org/2001/XMLSchema-instance"
 
 // Parse walks the tokens itself, since xml.Unmarshal silently skips what it doesn't expect.
 func Parse(document []byte) ([]Located, error) {
-	decoder := xml.NewDecoder(bytes.NewReader(bytes.TrimPrefix(document, []byte("\ufeff"))))
-	decoder.CharsetReader = readCharset
+	document, hasMark := bytes.CutPrefix(document, []byte("\ufeff"))
+	decoder := xml.NewDecoder(bytes.NewReader(document))
+	decoder.CharsetReader = func(charset string, input io.Reader) (io.Reader, error) {
+		return readCharset(charset, input, hasMark)
+	}
 	var elements []Located
-	depth := 0
+	depth, isDeclared := 0, false
 	for {
 		line, _ := decoder.InputPos()
 		token, err := decoder.Token()
@@ -46,6 +50,14 @@ func Parse(document []byte) ([]Located, error) {
 			if text := bytes.TrimLeft(token, " \t\r\n"); len(text) > 0 {
 				line += bytes.Count(token[:len(token)-len(text)], []byte("\n"))
 				return nil, fmt.Errorf("line %d: there's text outside a tag", line)
+			}
+		case xml.ProcInst:
+			// encoding/xml switches to the encoding of any declaration, wherever it is.
+			if token.Target == "xml" {
+				if isDeclared || len(elements) > 0 {
+					return nil, fmt.Errorf("line %d: the XML declaration has to come first", line)
+				}
+				isDeclared = true
 			}
 		case xml.Directive:
 			// A DOCTYPE can give attributes default values, which encoding/xml would ignore.
@@ -81,9 +93,14 @@ func readAttributes(start xml.StartElement) ([]Attribute, error) {
 }
 
 // readCharset adds Latin-1, in which older systems write å, ä and ö, to the decoder's own UTF-8.
-func readCharset(charset string, input io.Reader) (io.Reader, error) {
-	if !strings.EqualFold(charset, "ISO-8859-1") && !strings.EqualFold(charset, "US-ASCII") {
+// It refuses a file that's plainly in another encoding, since its cells' names would be garbled.
+func readCharset(charset string, input io.Reader, hasMark bool) (io.Reader, error) {
+	isASCII := strings.EqualFold(charset, "US-ASCII")
+	if !isASCII && !strings.EqualFold(charset, "ISO-8859-1") {
 		return nil, errors.New("use UTF-8 or ISO-8859-1")
+	}
+	if hasMark && !isASCII {
+		return nil, errors.New("the file begins with UTF-8's byte-order mark")
 	}
 	latin1, err := io.ReadAll(input)
 	if err != nil {
@@ -91,6 +108,9 @@ func readCharset(charset string, input io.Reader) (io.Reader, error) {
 	}
 	var converted bytes.Buffer
 	for _, code := range latin1 {
+		if isASCII && code > unicode.MaxASCII {
+			return nil, errors.New("the file has a byte that isn't ASCII")
+		}
 		converted.WriteRune(rune(code))
 	}
 	return &converted, nil

@@ -45,3 +45,17 @@ test "broken XML is refused" {
   expect problem(concat(["<a", [0xe5], "/>"])).contains("invalid XML name")
   expect problem("<?xml version='1.0' encoding='EBCDIC'?><a/>").ends_with("use UTF-8 or ISO-8859-1")
 }
+
+// Such a file's names would be garbled, and --remove-unknown would remove the entries for its
+// cells.
+test "a document that contradicts its own encoding is refused" {
+  latin1 = "<?xml version='1.0' encoding='ISO-8859-1'?>"
+  ascii = "<?xml version='1.0' encoding='US-ASCII'?>"
+  expect problem("\u{feff}{latin1}<a id='Mål'/>")
+    .ends_with("the file begins with UTF-8's byte-order mark")
+  expect problem("{ascii}<a id='Mål'/>").ends_with("the file has a byte that isn't ASCII")
+  expect problem("{each(latin1, "<a>")}\n{latin1}<a id='Mål'/>")
+    == "line 2: the XML declaration has to come first"
+  expect root_attributes("\u{feff}{ascii}<a id='M&#229;l'/>")
+    == [Attribute { name: "id", value: "Mål" }]
+}
