@@ -7,11 +7,14 @@ import (
 	"errors"
 	"fmt"
 	"io"
+	"slices"
 	"strings"
 	"unicode"
 )
 
 const schemaNamespace = "http://www.w3.org/2001/XMLSchema-instance"
+
+var schemaAttributes = []string{"schemaLocation", "noNamespaceSchemaLocation", "type", "nil"}
 
 // Parse walks the tokens itself, since xml.Unmarshal silently skips what it doesn't expect.
 func Parse(document []byte) ([]Located, error) {
@@ -77,7 +80,8 @@ func readAttributes(start xml.StartElement) ([]Attribute, error) {
 	seen := map[string]bool{}
 	for _, attribute := range start.Attr {
 		space, name := attribute.Name.Space, attribute.Name.Local
-		if name == "xmlns" || space == "xmlns" || space == schemaNamespace {
+		isNamespace := space == "xmlns" || space == "" && name == "xmlns"
+		if isNamespace || space == schemaNamespace && slices.Contains(schemaAttributes, name) {
 			continue
 		}
 		if space != "" {

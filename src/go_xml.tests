@@ -31,6 +31,13 @@ test "namespaces and schemas are passed over" {
   expect root_attributes("<a xmlns='urn:cells' {schema}/>").is_empty()
 }
 
+test "any other attribute with a prefix is kept, so that an export's reader refuses it" {
+  namespace = "http://www.w3.org/2001/XMLSchema-instance"
+  expect root_attributes("<a xmlns:xsi='{namespace}' xsi:fixed='true' v:xmlns=''/>")
+      .map(found => found.name)
+    == ["{namespace}:fixed", "v:xmlns"]
+}
+
 test "what encoding/xml would let through is refused" {
   expect problem("") == "there's no root element"
   expect problem("<a/>\n<a/>") == "line 2: there's a second root element"
