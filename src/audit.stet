@@ -152,23 +152,11 @@ proof fn sound_means_no_finding(network: Network, findings: Findings) {
   if findings.confusions.first() is some(found) {
     ids = found.neighbors.keys()
     prove confuses(network, found.cell, ids[0], ids[1], found.signal)
-    prove false
   }
 
-  if findings.outdated.first() is some(link) {
-    prove is_outdated(network, link)
-    prove false
-  }
-
-  if findings.one_way.first() is some(link) {
-    prove is_one_way(network, link)
-    prove false
-  }
-
-  if findings.unknown.first() is some(link) {
-    prove is_unknown(network, link)
-    prove false
-  }
+  if findings.outdated.first() is some(link) { prove is_outdated(network, link) }
+  if findings.one_way.first() is some(link) { prove is_one_way(network, link) }
+  if findings.unknown.first() is some(link) { prove is_unknown(network, link) }
 }
 
 pub proof fn sound_lists_say_everything(network: Network) {

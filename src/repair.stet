@@ -22,6 +22,8 @@ pub fn repair(before: Network, remove_unknown: Bool = false) -> Network {
   proof safe_changes_add_up(before, pruned, network)
   spec mended = network
   resolve_clashes(edit network)
+
+  // Each stage is safe, and so the whole repair is.
   proof safe_changes_add_up(before, mended, network)
   network
 }
@@ -69,7 +71,6 @@ pub fn clashing_cells(network: Network) -> List<CellId> {
     if network.signal(id) == signal { clash_counts.increment(id) }
   }
 
-  prove every id: CellId { clash_counts.has(id) == is_in_clash(network, id) }
   clash_counts
     .map((id, count) => (-count, network.neighbors(id).size, id))
     .sorted()

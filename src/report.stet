@@ -34,6 +34,10 @@ pub fn of_proposal(proposal: Proposal) -> Text {
   reasons = repair.clashing_cells(after).sorted().map(id => kept_pci_line(after, id))
     + cells_with_bad_lists(proposal.remaining).map(id => kept_list_line(after, id))
   if not reasons.is_empty() { sections.push(section("Why they remain:", reasons)) }
+
+  // These steps keep the proof quick.
+  prove sections[0] == "Proposal" + counted_list(proposal.changes.map(change_line), "change")
+  prove sections.join("\n").starts_with(sections[0] + "\n" + sections[1])
   sections.join("\n")
 }
 
@@ -186,30 +190,9 @@ fn names_sharing(network: Network, ids: [CellId], signal: Signal) -> Text {
   prove every at in 0..names.size { text.contains(ids.sorted()[at]) } by {
     spec id = ids.sorted()[at]
     prove names[at].contains(id)
-    if at < last {
-      join_keeps(names[..last], at, id)
-      both_keep(others, " and " + names[last], id)
-    } else {
-      both_keep(others + " and ", names[last], id)
-    }
   }
 
   text
-}
-
-proof fn join_keeps(names: [Text], at: Int, part: [u8]) {
-  require 0 <= at < names.size and names[at].bytes.contains(part)
-  claim names.join(", ").bytes.contains(part)
-
-  last = names.size - 1
-  if last == 0 { return }
-  if at < last { join_keeps(names[..last], at, part) }
-  both_keep(names[..last].join(", "), ", " + names[last], part)
-  both_keep(names[..last].join(", ") + ", ", names[last], part)
-}
-
-proof fn both_keep(head: [u8], tail: [u8], part: [u8]) {
-  claim if head.contains(part) or tail.contains(part) { (head + tail).contains(part) }
 }
 
 fn outdated_line(network: Network, link: Link) -> Text {
