@@ -12,6 +12,16 @@ test "the cell that ends the most clashes is the one that moves" {
   expect repair(sketch("a=0 b=0 z=0 x=1 y=2 {links}")) == sketch("a=0 b=0 z=3 x=1 y=2 {links}")
 }
 
+test "of two cells in one clash, the one with fewer neighbors moves" {
+  expect repair(sketch("a=0 b=0 c=1 a-b a-c")) == sketch("a=0 b=2 c=1 a-b a-c")
+}
+
+test "a PCI counts as used once a cell gets it, and as unused once one gives it up" {
+  expect repair(sketch("a=0 b=0 c=0 d=0 a-b c-d")) == sketch("a=1 b=0 c=2 d=0 a-b c-d")
+  links = "a-hub hub>gone=0 y-z"
+  expect repair(sketch("a=0 hub=1 y=5 z=5 {links}")) == sketch("a=2 hub=1 y=0 z=5 {links}")
+}
+
 test "a cell whose PCI is fixed has its neighbor moved, and its entry updated" {
   expect repair(sketch("a=0* b=0 a-b")) == sketch("a=0* b=1 a-b")
 }
