@@ -11,8 +11,10 @@
 3. When a cell gets a new identifier, every entry that refers to it gets it too.
 4. A proposal creates no new clash.
 5. A fixed cell is never changed.
-6. A proposal never takes away a cart's way to a cell that exists.
+6. A proposal never takes away a cart's way to a cell that exists. So a cell that keeps an entry for an unknown cell keeps its PCI, and such an entry is never rewritten, or removed without `--remove-unknown`.
 7. The change file holds exactly the changes that were audited, and no export is overwritten.
+8. A proposal renumbers only cells that are in a clash, and links only cells that were neighbors already.
+9. A proposal repairs every list that isn't fixed, and moves every clashing cell that may move and has a free PCI.
 
 ## Other rules
 - Lists are mended before any cell is renumbered, so a clash that only a stale entry causes costs no new PCI, unless that entry has to stay.

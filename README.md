@@ -57,19 +57,46 @@ It exits with 0 if nothing was found, 1 if there are findings, 2 for bad argumen
 
 ## What's proved
 
-For every network, once it has been read:
+These hold for every network, in any run that finishes. They're about the exports that you give it, so they can't cover an entry in one that's missing.
 
-- Two same-frequency neighbors of one cell that share a PCI are always among the findings.
-- The search for each of the five kinds of finding returns every case of it, and nothing else.
-- When a proposal changes a cell's PCI, every entry for that cell gets the new one.
-- A proposal creates no collision or confusion that wasn't there before.
+Reading, from the elements that Go's decoder returns:
+
+- Each export is read, and one that's refused stops the run. One that's accepted adds exactly its cells and entries, with their stations, frequencies, PCIs and `fixed`.
+
+The audit:
+
+- Two same-frequency neighbors of one cell that share a PCI always get a line in the report, which names all three.
+- The findings are every case of each of the five kinds, and nothing else. There are none exactly when every entry is right, has its way back and can't be taken for another.
+- The report has one line for each finding, which gives its kind and names its cells.
+
+A proposal:
+
+- When it changes a cell's PCI, every entry for that cell gets the new one.
+- It creates no collision or confusion that wasn't there before, and every handover that worked still works.
 - A fixed cell keeps its PCI, and with `fixed="true"` its entries. No cell changes frequency.
-- An entry for an exported cell is never removed or made wrong. After a repair, only a fixed cell's list can have an outdated or missing entry.
-- The list of changes is exactly the difference between the first configuration and the one that's audited again.
+- It renumbers only cells that are in a clash, and none that keeps an entry for an unknown cell. It leaves a network with no findings alone.
+- It leaves a cell's PCI in a clash only if that's fixed, a `fixed="true"` cell lists it, it lists an unknown cell, or every other PCI is taken nearby.
+- An entry for an exported cell is never removed or made wrong, and a new entry is only ever the way back of an old one. Afterwards, only a fixed cell's list can have an outdated or missing entry.
+- An entry for an unknown cell is never rewritten. It's removed exactly if you give `--remove-unknown` and its list isn't fixed.
 
-The compiler also checks that the program only reads files and creates new ones. The Go code runs in a sandbox, with no access to your files or the network.
+What you get:
+
+- The changes are exactly the difference between the first configuration and the one that's audited again. The report has a line for each.
+- The elements that go to Go's encoder are exactly those changes, each under its station and cell, with its old and new values. What the encoder returns is all that's saved, under the name that you gave.
+- Unless a file or the output fails, those reports are all that's printed, and the exit code is 0, 1 or 3 as described above. Such a failure exits with 2.
+
+The compiler also checks that the program only reads files and creates new ones.
+
+## What's checked as it runs
+
+The Go code runs in a sandbox, with no access to your files or the network. Lookups and ranges that the compiler couldn't prove safe are checked, and would end the run with exit code 101.
 
 ## What's only tested
 
-- Reading the exports, writing the change file, assembling and printing the report, and the exit codes. test/round_trip.py applies a change file for 4,900 cells with another XML library, and audits the result.
-- That a clash is resolved when one of its cells may move and has a free PCI, and that cells that are in no clash or list an unknown cell keep their PCIs. The search is greedy, so it may renumber more cells than necessary, or leave a clash that a complete new plan would avoid.
+Besides hand-written cases, the whole command is run on generated networks. Its change file is applied, and its report is compared with a plain model's. test/round_trip.py does much the same for 4,900 cells, with another XML library and an audit of its own.
+
+- The Go code, which turns XML into elements and back. Which exports are accepted, and that all of them go into one network.
+- The rest of each line's wording, such as "add" or "update", the PCIs in an outdated entry's line and "(as listed)". The counts of cells and entries, and the section "Why they remain".
+- That no finding or change is given twice, and that the order of the exports doesn't matter.
+- That a run finishes, and that the change file is whole or absent after a crash.
+- Which cell of a clash moves, and which free PCI it gets. The search is greedy, so it may renumber more cells than necessary, or leave a clash that a complete new plan would avoid.
