@@ -94,6 +94,17 @@ test "unknown entries are removed only on request" with scenarios {
   })
 }
 
+test "UTF-8 that's labeled ISO-8859-1 is refused, so it costs no entries" with scenarios {
+  with_tool(() => {
+    label = "<?xml version='1.0' encoding='ISO-8859-1'?>"
+    scenarios.write_file("one.xml", label + export("a", 1, "Gård", 2))
+    scenarios.write_file("two.xml", export("Gård", 2, "a", 1))
+    expect run_command("--propose out --remove-unknown one.xml two.xml") == refusal(
+      "one.xml: line 3: <neighbor> has GÃ¥rd for cell, which a wrong encoding has garbled"
+    )
+  })
+}
+
 test "an export that's taken for the change file isn't overwritten" with scenarios {
   with_tool(() => {
     ran = run_command("--propose a.xml b.xml")
