@@ -60,6 +60,64 @@ test "a name has to be safe to print" {
     == "<cell> needs a printable name with no space around it for id"
 }
 
+type Letter = plain | space | ring | capital_ring | dots | capital_dots | acute
+
+table spelled(letter: Letter) -> Str {
+  :plain        => "r"
+  :space        => " "
+  :ring         => "å"
+  :capital_ring => "Å"
+  :dots         => "ö"
+  :capital_dots => "Ä"
+  :acute        => "é"
+}
+
+fn latin1(text: Str) -> List<u8> { text.char_list().map(char => u8(Int(char))) }
+
+fn read_as_latin1(bytes: [u8]) -> Text { bytes.map(byte => "{Char(byte)}").join("") }
+
+// Returns the station's name, the cell's and its neighbor's, or none if the export is refused.
+fn names_in(encoding: Str, station: [u8], cell: [u8], neighbor: [u8]) -> List<Text>? {
+  signal = "radio='nr' arfcn='1' pci='1'"
+  document = concat([
+    "<?xml version='1.0' encoding='{encoding}'?><station id='",
+    station,
+    "'><cell {signal} id='",
+    cell,
+    "'><neighbor {signal} cell='",
+    neighbor,
+    "'/></cell></station>",
+  ])
+  var network = Network.new()
+  add_export(edit network, document) catch InvalidExport(_) { return none }
+  link = network.entries.keys()[0]
+  [network.cells[link.from].station, link.from, link.to]
+}
+
+test "a name is read as it was meant, or refused if the encoding was mixed up" (
+  letters: List<Letter>,
+) {
+  middle = letters.map(letter => "{spelled(letter)}").join("")
+  meant: List<Text> = ["s{middle}1", "c{middle}2", "n{middle}3"]
+
+  // One name is mishandled, and the other two are written in the file's own encoding.
+  encoding = each("UTF-8", "ISO-8859-1")
+  var written = meant.map(name => if encoding == "UTF-8" { copy name.bytes } else { latin1(name) })
+  expect names_in(encoding, written[0], written[1], written[2]) == meant
+
+  at = each(0..3)
+  name = meant[at]
+  written[at] = if encoding == "UTF-8" {
+    // It's left in Latin-1, or an earlier tool has read it in the wrong encoding and saved that.
+    each(latin1(name), latin1(name).utf8_lossy().into_bytes(), read_as_latin1(name).into_bytes())
+  } else {
+    copy name.bytes
+  }
+
+  expect names_in(encoding, written[0], written[1], written[2])
+    == if name.is_ascii() { meant } else { none }
+}
+
 test "a damaged export is read or refused, with no panic" (position: u16, byte: u8) {
   var document = copy export_a.bytes, network = Network.new()
   document[Int(position) % export_a.size] = byte
