@@ -117,6 +117,10 @@ fn read_number(element: Element, name: Str, highest: Int) -> Int {
 // Names go into the report as they are, so they mustn't be able to forge one of its lines.
 fn read_name(element: Element, name: Str) -> Text {
   value = required(element, name)
+  if is_garbled(value) {
+    fail invalid(element, "has {value} for {name}, which a wrong encoding has garbled")
+  }
+
   if value.is_empty()
       or unicode.trim(value) != value
       or value.chars.any(char => char.is_unsafe_to_print()) {
@@ -124,6 +128,16 @@ fn read_name(element: Element, name: Str) -> Text {
   }
 
   value
+}
+
+// UTF-8 that's read as Latin-1 turns å into Ã¥, and Latin-1 that's read as UTF-8 turns it into
+// U+FFFD. Such a name wouldn't match its cell's in the other exports.
+fn is_garbled(name: Str) -> Bool {
+  if name.is_ascii() { return false }
+  if name.contains("\u{fffd}") { return true }
+  var latin1 = List<u8>()
+  for char in name.chars { latin1.push(u8.of(Int(char)) else return false) }
+  latin1.utf8() is not none
 }
 
 fn optional(element: Element, name: Str) -> Text? {
