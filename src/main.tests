@@ -105,6 +105,17 @@ test "UTF-8 that's labeled ISO-8859-1 is refused, so it costs no entries" with s
   })
 }
 
+test "an å that's written in two ways is refused, so it costs no entries" with scenarios {
+  with_tool(() => {
+    scenarios.write_file("one.xml", export("a", 1, "Ga\u{30a}rd", 2))
+    scenarios.write_file("two.xml", export("Gård", 2, "a", 1))
+    names = "Ga&#x30a;rd in station hall-a and G&#xe5;rd in station hall-Gård"
+    expect run_command(
+      "--propose out --remove-unknown {each("one.xml two.xml", "two.xml one.xml")}"
+    ) == refusal("{names} look the same, but are spelled differently")
+  })
+}
+
 test "an export that's taken for the change file isn't overwritten" with scenarios {
   with_tool(() => {
     ran = run_command("--propose a.xml b.xml")
