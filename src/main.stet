@@ -5,6 +5,7 @@ import system
 import ./audit { audit, is_sound }
 import ./change_file
 import ./exports
+import ./names
 import ./network { Network }
 import ./proposal { propose }
 import ./report
@@ -46,6 +47,9 @@ fn read_network(files: [cli.File]) -> Network {
   claim if succeeds {
     exports.add_export.calls.size == files.size and exports.add_export never failed
   }
+
+  // No entry can seem to name a cell without being joined to it.
+  claim if succeeds { names.are_names_distinct(result) }
 
   var network = Network.new()
   for file in files {

@@ -116,6 +116,45 @@ test "an å that's written in two ways is refused, so it costs no entries" with 
   })
 }
 
+// The spellings in one row look the same.
+const spellings: List<List<Text>> = [
+  ["Gård 1", "Ga\u{30a}rd 1", "Gård\u{a0}1", "Gård  1", "G\u{ad}ård 1", "Gård 1\u{200b}"],
+  ["Å", "A\u{30a}", "\u{212b}", "\u{feff}Å"],
+  ["Gard 1"],
+  ["gård 1"],
+  ["Gård1"],
+]
+
+test "two names are refused exactly if they differ and look the same" (
+  first: (u8, u8),
+  second: (u8, u8),
+  is_exported: (Bool, Bool),
+) with scenarios {
+  scenarios.run(main, autostart: false, () => {
+    drawn = [first, second].map(((row, column)) => {
+      look = Int(row) % spellings.size
+      (look, "{spellings[look][Int(column) % spellings[look].size]}")
+    })
+
+    (a, b) = (drawn[0].1, drawn[1].1)
+    if a == b and is_exported.0 and is_exported.1 { return }  // That's a repeated cell.
+    scenarios.write_file(
+      "a.xml",
+      if is_exported.0 { export(a, 1, "x", 3) } else { export("x", 3, a, 1) },
+    )
+    scenarios.write_file(
+      "b.xml",
+      if is_exported.1 { export(b, 2, "y", 4) } else { export("y", 4, b, 2) },
+    )
+    ran = run_command("a.xml b.xml")
+    if a != b and drawn[0].0 == drawn[1].0 {
+      expect ran.exit_code == 2 and ran.stderr.contains("look the same")
+    } else {
+      expect ran.exit_code == 1
+    }
+  })
+}
+
 test "an export that's taken for the change file isn't overwritten" with scenarios {
   with_tool(() => {
     ran = run_command("--propose a.xml b.xml")
