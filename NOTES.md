@@ -23,7 +23,7 @@
 - A one-way link is repaired by adding the way back. There's no limit on the length of a list.
 - The order of the exports doesn't affect the report or the change file.
 - One invalid export stops the run before anything is audited. A station may be spread over several files.
-- Names are compared exactly as they're spelled.
+- Names are compared exactly as they're spelled, including their case. Two cell names stop the run if they differ only in invisible characters, in the kind or number of spaces, or in whether å is one character or two.
 - An export that isn't in the encoding that it declares is refused. So is a name that looks garbled, even if it's meant: one that has U+FFFD, or whose Latin-1 bytes are UTF-8 for another name, as with `GÃ¥rd`.
 - A DOCTYPE or text between tags is refused. Comments, namespaces and schema locations are ignored.
 - With nothing to change, `--propose` still writes a change file, with an empty `<changes>`.

@@ -59,6 +59,11 @@ fn read_network(files: [cli.File]) -> Network {
     }
   }
 
+  if names.find_lookalikes(network) is some((first, second)) {
+    both = "{names.describe(network, first)} and {names.describe(network, second)}"
+    fail Failure { message: "{both} look the same, but are spelled differently" }
+  }
+
   network
 }
 
