@@ -22,6 +22,12 @@ test "a PCI counts as used once a cell gets it, and as unused once one gives it 
   expect repair(sketch("a=0 hub=1 y=5 z=5 {links}")) == sketch("a=2 hub=1 y=0 z=5 {links}")
 }
 
+test "a cell that's in no export is on the air, so its PCI isn't handed out as unused" {
+  // If a is right about x, then giving c PCI 0 would confuse b.
+  links = "a>x=0 b>x=7 b-c"
+  expect repair(sketch("a=5 b=6 c=6 {links}")) == sketch("a=5 b=6 c=1 {links}")
+}
+
 test "a cell whose PCI is fixed has its neighbor moved, and its entry updated" {
   expect repair(sketch("a=0* b=0 a-b")) == sketch("a=0* b=1 a-b")
 }
