@@ -70,3 +70,17 @@ test "with no fixed cells, everything is repaired" (drawn: DrawnNetwork) {
   for id, cell in copy network.cells { network.put_cell(id, Cell { ..cell, fixed: :nothing }) }
   expect audit(repair(network, remove_unknown: true)).count() == 0
 }
+
+// A generated network has PCIs to spare.
+test "a new PCI is one that no other cell is on the air with, even one that's in no export" (
+  drawn: DrawnNetwork,
+  remove_unknown: Bool,
+) {
+  before = drawn.build()
+  after = repair(before, remove_unknown)
+  for id, cell in after.cells {
+    if cell == before.cells[id] { continue }
+    expect after.cells.all((other, found) => other == id or found.signal != cell.signal)
+    expect after.entries.all((link, listed) => after.cells.has(link.to) or listed != cell.signal)
+  }
+}
