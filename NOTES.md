@@ -19,7 +19,7 @@
 ## Other rules
 - Lists are mended before any cell is renumbered, so a clash that only a stale entry causes costs no new PCI, unless that entry has to stay.
 - The cell that's in the most clashes is renumbered first. Ties go to the one with fewer neighbors, and then by name.
-- A new PCI is the free one that's least used on that frequency, and the lowest of those. Planning rules such as PCI mod 3 aren't considered.
+- A new PCI is the free one that's least used on that frequency, and the lowest of those. A cell that's in no export counts as using each PCI that an entry gives for it. Planning rules such as PCI mod 3 aren't considered.
 - A one-way link is repaired by adding the way back. There's no limit on the length of a list.
 - The order of the exports doesn't affect the report or the change file.
 - One invalid export stops the run before anything is audited. A station may be spread over several files.

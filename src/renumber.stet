@@ -1,4 +1,5 @@
 // Gives one clashing cell a new PCI.
+import ./audit
 import ./clashes { is_in_clash, knows_by }
 import ./lists
 import ./network { Cell, CellId, Link, Network }
@@ -87,12 +88,15 @@ pub spec fn can_resolve(network: Network, id: CellId) -> Bool {
     }
 }
 
-// How many cells broadcast each signal.
+// How many cells broadcast each signal. A cell that's in no export counts once for each signal that
+// the entries give for it.
 pub type Usage = Map<Signal, Int>
 
 pub fn count_usage(network: Network) -> Usage {
   var usage = Map<Signal, Int>()
   for _, cell in network.cells { usage.increment(cell.signal) }
+  unknown = audit.unknown_entries(network).map(link => (link.to, network.entries[link]))
+  for (_, signal) in Set.of(unknown) { usage.increment(signal) }
   usage
 }
 

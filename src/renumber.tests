@@ -23,6 +23,11 @@ test "an unused PCI is preferred to one that's used far away" {
   expect renumbered(sketch("a=0 b=0 far=1 a-b"), "a")?.signal("a") == nr(2)
 }
 
+test "a cell counts once for a PCI, however many entries give it" {
+  expect count_usage(sketch("a=0 b=1 c=1 a-b c>a=9 a>gone=7 b>gone=7 c>gone=0"))
+    == Map.of_pairs([(nr(0), 2), (nr(1), 2), (nr(7), 1)])
+}
+
 test "each obstacle stops a renumbering" {
   (text, expected) = each(
     ("a=0! b=0 a-b", Obstacle.fixed),

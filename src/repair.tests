@@ -18,8 +18,8 @@ test "of two cells in one clash, the one with fewer neighbors moves" {
 
 test "a PCI counts as used once a cell gets it, and as unused once one gives it up" {
   expect repair(sketch("a=0 b=0 c=0 d=0 a-b c-d")) == sketch("a=1 b=0 c=2 d=0 a-b c-d")
-  links = "a-hub hub>gone=0 y-z"
-  expect repair(sketch("a=0 hub=1 y=5 z=5 {links}")) == sketch("a=2 hub=1 y=0 z=5 {links}")
+  (kept, links) = ("hub=1! far=9 z=5", "a>hub hub>far=0 far>hub y-z")
+  expect repair(sketch("a=0 y=5 {kept} {links}")) == sketch("a=2 y=0 {kept} {links}")
 }
 
 test "a cell that's in no export is on the air, so its PCI isn't handed out as unused" {
