@@ -26,6 +26,11 @@ test "Swedish names are read in UTF-8 and Latin-1" {
   ])) == expected
 }
 
+test "a Latin-1 declaration may have spaces around its equals signs" {
+  document = concat(["<?xml version = '1.0' encoding = 'ISO-8859-1'?><a id='M", [0xe5], "l'/>"])
+  expect problem(document) == "accepted"
+}
+
 test "namespaces and schemas are passed over" {
   schema = "xmlns:xsi='http://www.w3.org/2001/XMLSchema-instance' xsi:schemaLocation='a.xsd'"
   expect root_attributes("<a xmlns='urn:cells' {schema}/>").is_empty()
