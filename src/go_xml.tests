@@ -31,6 +31,15 @@ test "a Latin-1 declaration may have spaces around its equals signs" {
   expect problem(document) == "accepted"
 }
 
+test "however a declaration is laid out, its encoding is used and its lines are counted" {
+  (before, after, quote) = (each("", " ", "\t\n"), each("", " ", "\r\n"), each("'", `"`))
+  (encoding, letter) = each(("ISO-8859-1", concat([[u8(0xe5)]])), ("utf-8", concat(["å"])))
+  declaration = "<?xml version='1.0' encoding{before}={after}{quote}{encoding}{quote}{after}?>"
+  found = GoXml.parse(concat([declaration, "<a id='", letter, " encoding = b'/>"]))[0]
+  expect found.element.attributes == [Attribute { name: "id", value: "å encoding = b" }]
+  expect found.line == declaration.count("\n") + 1
+}
+
 test "namespaces and schemas are passed over" {
   schema = "xmlns:xsi='http://www.w3.org/2001/XMLSchema-instance' xsi:schemaLocation='a.xsd'"
   expect root_attributes("<a xmlns='urn:cells' {schema}/>").is_empty()
