@@ -7,6 +7,7 @@ import (
 	"errors"
 	"fmt"
 	"io"
+	"regexp"
 	"slices"
 	"strings"
 	"unicode"
@@ -16,9 +17,14 @@ const schemaNamespace = "http://www.w3.org/2001/XMLSchema-instance"
 
 var schemaAttributes = []string{"schemaLocation", "noNamespaceSchemaLocation", "type", "nil"}
 
+// encoding/xml misses a declaration's encoding if there's space around its "=", which XML allows.
+var spacedEncoding = regexp.MustCompile(`^(\s*<\?xml\s[^>]*)encoding(\s*)=(\s*)`)
+
 // Parse walks the tokens itself, since xml.Unmarshal silently skips what it doesn't expect.
 func Parse(document []byte) ([]Located, error) {
 	document, hasMark := bytes.CutPrefix(document, []byte("\ufeff"))
+	// The space is moved and not dropped, so that the lines keep their numbers.
+	document = spacedEncoding.ReplaceAll(document, []byte("${1}${2}${3}encoding="))
 	decoder := xml.NewDecoder(bytes.NewReader(document))
 	decoder.CharsetReader = func(charset string, input io.Reader) (io.Reader, error) {
 		return readCharset(charset, input, hasMark)
