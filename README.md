@@ -48,6 +48,7 @@ It exits with 0 if nothing was found, 1 if there are findings, 2 for bad argumen
 - `radio` (`lte` or `nr`) and the channel number `arfcn` make up the frequency. `pci` is 0 to 503 for LTE, and 0 to 1007 for NR.
 - `fixed="true"` keeps the whole cell as it is. That includes its entries, so the cells that it lists keep their PCIs too. `fixed="pci"` keeps only its own PCI. The default is `false`.
 - Files are UTF-8 or ISO-8859-1. Other elements and attributes are refused, with their file and line.
+- Spell a cell's name the same way everywhere. A name that a wrong encoding has garbled is refused, and so are two that differ only in ways that can't be seen, such as by a no-break space.
 
 ## The change file
 
@@ -62,6 +63,7 @@ These hold for every network, in any run that finishes. They're about the export
 Reading, from the elements that Go's decoder returns:
 
 - Each export is read, and one that's refused stops the run. One that's accepted adds exactly its cells and entries, with their stations, frequencies, PCIs and `fixed`.
+- The run stops if two cell names differ but look the same.
 
 The audit:
 
@@ -72,7 +74,7 @@ The audit:
 A proposal:
 
 - When it changes a cell's PCI, every entry for that cell gets the new one.
-- It creates no collision or confusion that wasn't there before, and every handover that worked still works.
+- It creates no collision or confusion that wasn't there before. An entry that was right and in no clash stays so. A clash that remains can spread into a list, though: a repaired entry may give the same PCI as another there.
 - A fixed cell keeps its PCI, and with `fixed="true"` its entries. No cell changes frequency.
 - It renumbers only cells that are in a clash, and none that keeps an entry for an unknown cell. It leaves a network with no findings alone.
 - It leaves a cell's PCI in a clash only if that's fixed, a `fixed="true"` cell lists it, it lists an unknown cell, or every other PCI is taken nearby.
@@ -95,7 +97,7 @@ The Go code runs in a sandbox, with no access to your files or the network. Look
 
 Besides hand-written cases, the whole command is run on generated networks. Its change file is applied, and its report is compared with a plain model's. test/round_trip.py does much the same for 4,900 cells, with another XML library and an audit of its own.
 
-- The Go code, which turns XML into elements and back. Which exports are accepted, and that all of them go into one network.
+- The Go code, which turns XML into elements and back. Which exports are accepted, which names are garbled or look the same, and that all the exports go into one network.
 - The rest of each line's wording, such as "add" or "update", the PCIs in an outdated entry's line and "(as listed)". The counts of cells and entries, and the section "Why they remain".
 - That no finding or change is given twice, and that the order of the exports doesn't matter.
 - That a run finishes, and that the change file is whole or absent after a crash.
