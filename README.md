@@ -48,7 +48,7 @@ It exits with 0 if nothing was found, 1 if there are findings, 2 for bad argumen
 - `radio` (`lte` or `nr`) and the channel number `arfcn` make up the frequency. `pci` is 0 to 503 for LTE, and 0 to 1007 for NR.
 - `fixed="true"` keeps the whole cell as it is. That includes its entries, so the cells that it lists keep their PCIs too. `fixed="pci"` keeps only its own PCI. The default is `false`.
 - Files are UTF-8 or ISO-8859-1. Other elements and attributes are refused, with their file and line.
-- Spell a cell's name the same way everywhere. A name that a wrong encoding has garbled is refused, and so are two that differ only in ways that can't be seen, such as by a no-break space.
+- Spell a cell's name the same way everywhere. A name that a wrong encoding has garbled is refused, and so are two that look the same: they differ only in invisible characters, in their kind or number of spaces, or in how an accent is stored.
 
 ## The change file
 
@@ -63,7 +63,7 @@ These hold for every network, in any run that finishes. They're about the export
 Reading, from the elements that Go's decoder returns:
 
 - Each export is read, and one that's refused stops the run. One that's accepted adds exactly its cells and entries, with their stations, frequencies, PCIs and `fixed`.
-- The run stops if two cell names differ but look the same.
+- The run stops if two cell names differ but look the same, as described above.
 
 The audit:
 
