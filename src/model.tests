@@ -39,6 +39,14 @@ pub fn mix_ups(network: Network) -> Set<(Text, Text, Text, Signal)> {
   found
 }
 
+// Whether an entry that was added or updated can be taken for its own cell or another neighbor.
+pub fn has_clashing_edit(before: Network, after: Network) -> Bool {
+  mix_ups(after).any(((from, _, to, signal)) => {
+    link = Link { from, to }
+    after.entries.get(link) == signal and before.entries.get(link) != signal
+  })
+}
+
 fn counted(count: Int, one: Str, many: Str) -> Text {
   "{count} {if count == 1 { one } else { many }}"
 }

@@ -133,6 +133,16 @@ pub spec fn can_hand_over(network: Network, link: Link) -> Bool {
     }
 }
 
+// Every entry that's added or updated works, so no station gets one that it can't tell from
+// another.
+pub spec fn writes_only_working_entries(before: Network, after: Network) -> Bool {
+  every link: Link {
+    if after.entries.has(link) and after.entries.get(link) != before.entries.get(link) {
+      can_hand_over(after, link)
+    }
+  }
+}
+
 pub proof fn safe_changes_strand_no_cart(before: Network, after: Network) {
   require is_safe_change(before, after)
   claim every link: Link {

@@ -10,6 +10,7 @@ pub data Proposal { changes: List<Change>, after: Network, remaining: Findings }
 
 pub fn propose(before: Network, remove_unknown: Bool = false) -> Proposal {
   claim is_safe_change(before, result.after)
+  claim promises.writes_only_working_entries(before, result.after)
   claim are_lists_mended(result.after)
   claim removes_unknown_on_request(before, result.after, remove_unknown)
   claim every id: CellId { not can_resolve(result.after, id) }

@@ -65,6 +65,14 @@ test "by the model, a repair adds no clash, and leaves nothing more to repair" (
   if audit(before).count() == 0 { expect after == before }
 }
 
+test "by the model, no entry that's added or updated is in a clash" (
+  drawn: DrawnNetwork,
+  remove_unknown: Bool,
+) {
+  before = drawn.build()
+  expect not model.has_clashing_edit(before, repair(before, remove_unknown))
+}
+
 test "with no fixed cells, everything is repaired" (drawn: DrawnNetwork) {
   var network = drawn.build()
   for id, cell in copy network.cells { network.put_cell(id, Cell { ..cell, fixed: :nothing }) }
