@@ -157,18 +157,16 @@ fn reason_to_keep_pci(network: Network, id: Str) -> Text {
   panic("{id} is left in a clash for no reason")
 }
 
-fn is_list_wrong(network: Network, from: Str) -> Bool {
-  names.any(to => {
-    is_wanted =
-      network.entries.has(Link { from, to }) or network.entries.has(Link { from: to, to: from })
-    is_wanted
-      and (network.entries.get(Link { from, to }) is none
-        or network.entries.get(Link { from, to }) != network.cells.get(to)?.signal)
-  })
+fn is_entry_wrong(network: Network, from: Str, to: Str) -> Bool {
+  is_wanted =
+    network.entries.has(Link { from, to }) or network.entries.has(Link { from: to, to: from })
+  is_wanted
+    and (network.entries.get(Link { from, to }) is none
+      or network.entries.get(Link { from, to }) != network.cells.get(to)?.signal)
 }
 
 fn reason_lines(network: Network) -> List<Text> {
-  var pcis = List<Text>(), lists = List<Text>()
+  var pcis = List<Text>(), lists = List<Text>(), repairs = List<Text>()
   clashes = mix_ups(network)
   for id in network.cells.keys().sorted() {
     own = network.cells[id].signal
@@ -176,17 +174,23 @@ fn reason_lines(network: Network) -> List<Text> {
       pcis.push("{id} keeps its PCI, because {reason_to_keep_pci(network, id)}")
     }
 
-    if not is_list_wrong(network, id) { continue }
-    lists.push(
+    for to in names.sorted() {
+      if not is_entry_wrong(network, id, to) { continue }
       if has_fixed_list(network, id) {
-        "{id} keeps its neighbor list, because it's fixed"
+        lists.push_unique("{id} keeps its neighbor list, because it's fixed")
+      } else if not network.cells.has(to) {
+        lists.push_unique(
+          "{id} keeps its unknown entries: add the missing exports, or use --remove-unknown"
+        )
+      } else if network.entries.has(Link { from: id, to }) {
+        repairs.push("{id} keeps its outdated entry for {to}, because the right one would clash")
       } else {
-        "{id} keeps its unknown entries: add the missing exports, or use --remove-unknown"
+        repairs.push("{id} gets no entry for {to}, because it would clash")
       }
-    )
+    }
   }
 
-  pcis + lists
+  pcis + lists + repairs
 }
 
 // Returns what's printed about a proposal that turns the first network into the second.

@@ -32,7 +32,7 @@ pub fn of_proposal(proposal: Proposal) -> Text {
   ]
 
   reasons = repair.clashing_cells(after).sorted().map(id => kept_pci_line(after, id))
-    + cells_with_bad_lists(proposal.remaining).map(id => kept_list_line(after, id))
+    + list_reasons(after, proposal.remaining)
   if not reasons.is_empty() { sections.push(section("Why they remain:", reasons)) }
 
   // These steps keep the proof quick.
@@ -81,14 +81,27 @@ fn kept_pci_line(network: Network, id: CellId) -> Text {
   "{id} keeps its PCI, because {reason}"
 }
 
-fn cells_with_bad_lists(findings: Findings) -> List<CellId> {
-  links = findings.outdated + findings.unknown + findings.one_way.map(link => link.reversed())
-  Set.of(links.map(link => link.from)).keys().sorted()
+// Explains the lists that are kept whole or keep unknown entries, and then each repair that's left
+// out.
+fn list_reasons(network: Network, findings: Findings) -> List<Text> {
+  unrepaired = findings.outdated + findings.one_way.map(link => link.reversed())
+  kept = unrepaired.filter(link => network.is_list_fixed(link.from)) + findings.unknown
+  left_out = unrepaired.filter(link => not network.is_list_fixed(link.from))
+  Set.of(kept.map(link => link.from)).keys().sorted().map(id => kept_list_line(network, id))
+    + left_out.sorted_by(link => (link.from, link.to)).map(link => left_out_line(network, link))
 }
 
 fn kept_list_line(network: Network, id: CellId) -> Text {
   if network.is_list_fixed(id) { return "{id} keeps its neighbor list, because it's fixed" }
   "{id} keeps its unknown entries: add the missing exports, or use --remove-unknown"
+}
+
+fn left_out_line(network: Network, link: Link) -> Text {
+  if network.entries.has(link) {
+    "{link.from} keeps its outdated entry for {link.to}, because the right one would clash"
+  } else {
+    "{link.from} gets no entry for {link.to}, because it would clash"
+  }
 }
 
 fn findings_section(title: Str, network: Network, findings: Findings) -> Text {

@@ -41,6 +41,18 @@ test "what remains is explained" {
     """)
 }
 
+test "the repairs that are left out come last, by their list and then their neighbor" {
+  network = sketch("z=5! g=5* g2=5* c=5* b=5* a=5* c>g2 g>b=9 b>g c>g a>g a>z g2>gone=7")
+  expect list_reasons(network, audit.audit(network)) == [
+    "g2 keeps its unknown entries: add the missing exports, or use --remove-unknown",
+    "z keeps its neighbor list, because it's fixed",
+    "g gets no entry for a, because it would clash",
+    "g keeps its outdated entry for b, because the right one would clash",
+    "g gets no entry for c, because it would clash",
+    "g2 gets no entry for c, because it would clash",
+  ]
+}
+
 test "running out of PCIs is explained" {
   var network = sketch("a=0 hub=0* a-hub")
   for pci in 1..=1007 {
