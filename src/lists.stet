@@ -1,44 +1,59 @@
 // Repairs neighbor lists, without changing any cell's signal.
 import ./audit
-import ./clashes { knows_by }
 import ./network { CellId, Link, Network }
 import ./promises { is_safe_change }
 import ./radio { Signal }
 
-// Brings every list that isn't fixed up to date, and gives each one-way link its way back.
-pub fn mend(edit network: Network) {
-  claim is_mended(old network, network)
-  claim is_safe_change(old network, network) by { mending_is_safe(old network, network) }
-
+// Returns the outdated and missing entries that can be made right without a clash, once all of them
+// are. The cells in `movable` are expected to get out of any clash, so they're in nobody's way.
+pub fn possible_repairs(network: Network, movable: Set<CellId> = Set()) -> List<Link> {
   missing = audit.one_way_links(network).map(link => link.reversed())
-  write_entries(edit network, audit.outdated_entries(network) + missing)
-}
+  wanted =
+    (audit.outdated_entries(network) + missing).filter(link => not network.is_list_fixed(link.from))
 
-spec fn is_mended(before: Network, after: Network) -> Bool {
-  identical(after.cells, before.cells) and every link: Link {
-    if is_mendable(before, link) {
-      after.entries.get(link) == before.signal(link.to)
-    } else {
-      after.entries.get(link) == before.entries.get(link)
+  var contested = Map<CellId, Set<Signal>>()
+  for link in wanted {
+    if not contested.has(link.from) {
+      contested[link.from] = contested_signals(network, link.from, movable)
     }
   }
+
+  wanted.filter(
+    link => movable.has(link.to) or not contested[link.from].has(network.cells[link.to].signal)
+  )
 }
 
-proof fn mending_is_safe(before: Network, after: Network) {
-  require is_mended(before, after)
-  claim is_safe_change(before, after)
+// Returns the signals that would be in a clash in this cell's list, however it was repaired.
+fn contested_signals(network: Network, cell: CellId, movable: Set<CellId>) -> Set<Signal> {
+  holders = lasting_holders(network, cell, movable)
+  var pending = holders.filter((_, ids) => ids.size > 1).keys(), contested = Set<Signal>()
 
-  // A mended entry only says what its cell could already hear.
-  prove every cell: CellId, other: CellId, signal: Signal {
-    if knows_by(after, cell, other, signal) { knows_by(before, cell, other, signal) }
+  // The entry for a cell with a contested signal stays, so the signal that it gives is contested
+  // too.
+  while pending.pop() is some(signal) {
+    if contested.add(signal) and holders.get(signal) is some(ids) {
+      pending.append(ids.keys().filter_map(id => network.entries.get(Link { from: cell, to: id })))
+    }
   }
+
+  contested
 }
 
-spec fn is_mendable(network: Network, link: Link) -> Bool {
-  network.cells.has(link.from)
-    and network.cells.has(link.to)
-    and network.are_neighbors(link.from, link.to)
-    and not network.is_list_fixed(link.from)
+// Groups a cell and its neighbors by the signals that they keep. An unknown cell has its entry's.
+fn lasting_holders(
+  network: Network,
+  cell: CellId,
+  movable: Set<CellId>,
+) -> Map<Signal, Set<CellId>> {
+  var holders = Map<Signal, Set<CellId>>()
+  for id in network.neighbors(cell) + [cell] {
+    if not movable.has(id) {
+      signal = network.signal(id) else network.entries[Link { from: cell, to: id }]
+      holders.get_or_insert(signal, Set()).add(id)
+    }
+  }
+
+  holders
 }
 
 // Makes each of these entries give what its cell broadcasts, unless its list is fixed.

@@ -104,12 +104,27 @@ pub spec fn renumbers_none_that_list_unknown(before: Network, after: Network) ->
   }
 }
 
-// No entry is outdated or missing, except in a fixed list.
+// The entry for an exported neighbor is outdated or missing.
+pub spec fn needs_repair(network: Network, link: Link) -> Bool {
+  is_outdated(network, link) or is_one_way(network, Link { from: link.to, to: link.from })
+}
+
+// No entry is outdated or missing, except in a fixed list or where the right one would clash.
 pub spec fn are_lists_mended(network: Network) -> Bool {
   every link: Link {
-    (if is_outdated(network, link) { network.is_list_fixed(link.from) })
-      and if is_one_way(network, link) { network.is_list_fixed(link.to) }
+    if needs_repair(network, link) {
+      network.is_list_fixed(link.from) or would_clash(network, link)
+    }
   }
+}
+
+// What the neighbor broadcasts is the listing cell's signal, or another neighbor's, really or as
+// listed.
+spec fn would_clash(network: Network, link: Link) -> Bool {
+  network.signal(link.to) is some(signal)
+    and (network.signal(link.from) == signal or any other: CellId {
+      other != link.to and clashes.knows_by(network, link.from, other, signal)
+    })
 }
 
 // An entry for a cell that's in no export goes exactly if that was asked for, and its list may

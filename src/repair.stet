@@ -14,18 +14,32 @@ pub fn repair(before: Network, remove_unknown: Bool = false) -> Network {
   claim removes_unknown_on_request(before, result, remove_unknown)
   claim every id: CellId { not can_resolve(result, id) }
 
-  // The lists come first, since a clash that comes from a stale entry needs no new PCI.
-  var network = copy before
-  if remove_unknown { lists.remove_unknown(edit network) }
-  spec pruned = network
-  lists.mend(edit network)
-  proof safe_changes_add_up(before, pruned, network)
-  spec mended = network
-  resolve_clashes(edit network)
+  var pruned = copy before
+  if remove_unknown { lists.remove_unknown(edit pruned) }
 
-  // Each stage is safe, and so the whole repair is.
-  proof safe_changes_add_up(before, mended, network)
-  network
+  // The lists come first, since a clash that comes from a stale entry needs no new PCI. So a repair
+  // may count on a cell moving out of its way. If that cell then finds no free PCI, start again,
+  // counting only on the cells that did move. Just undoing the repair could bring back a PCI that's
+  // been handed out.
+  var movable = Set.of(pruned.cells.keys().filter(id => renumber.obstacle(pruned, id) is none))
+  loop {
+    repairs = lists.possible_repairs(pruned, movable)
+    var network = copy pruned
+    lists.write_entries(edit network, repairs)
+    settle(edit network)
+    movable.retain(id => network.signal(id) != pruned.signal(id))
+    if lists.possible_repairs(pruned, movable) == repairs { return network }
+  }
+}
+
+// A move can make room for a repair that was left out, and a repair can free a PCI for a move.
+fn settle(edit network: Network) {
+  loop {
+    resolve_clashes(edit network)
+    repairs = lists.possible_repairs(network)
+    if repairs.is_empty() { return }
+    lists.write_entries(edit network, repairs)
+  }
 }
 
 fn resolve_clashes(edit network: Network) {

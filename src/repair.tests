@@ -54,6 +54,36 @@ test "a cell with no free PCI gets the one that a later cell gives up" {
   expect after.signal("z") == nr(3) and after.signal("a") == nr(2)
 }
 
+test "an entry that a new PCI puts right causes no move, and holds no PCI" {
+  expect repair(sketch("h=1 a=5* b=5 c=9 h-a h>b=9 b>h h-c"))
+    == sketch("h=1 a=5* b=0 c=9 h-a h-b h-c")
+  expect repair(sketch("h=1 a=5 b=5* h-a h>b=0 b>h")) == sketch("h=1 a=0 b=5* h-a h-b")
+}
+
+// Adds a fixed cell, `full`, around which every PCI is taken except `free`.
+fn crowded(text: Str, free: Int? = none) -> Network {
+  var network = sketch("full=1007! {text}")
+  for pci in 0..1007 {
+    if pci != free {
+      network.put_entry(Link { from: "full", to: "gone{pci}" }, nr(pci))
+    }
+  }
+
+  network
+}
+
+test "the entry for a cell that finds no free PCI stays, and no cell gets or keeps its PCI" {
+  links = "b>full h-a h>b=0 b>h h-c h-d"
+  expect repair(crowded("h=1* a=5* b=5 c={each(0, 3)} d=3* {links}"))
+    == crowded("h=1* a=5* b=5 c=2 d=3* {links}")
+}
+
+test "a repair that was left out is made after all, if a later move makes room" {
+  // a can only move to 9. c gives that up once the entry for a has to stay.
+  before = crowded("h=1* a=5 b=5* c=9 a>full h>a=9 h>b=8 a>h b>h h-c", free: 9)
+  expect repair(before) == crowded("h=1* a=9 b=5* c=0 a>full h-a h-b h-c", free: 9)
+}
+
 test "by the model, a repair adds no clash, and leaves nothing more to repair" (
   drawn: DrawnNetwork,
   remove_unknown: Bool,

@@ -134,14 +134,28 @@ def check_reported(cells, findings):
         assert center in (a, b) or any({a, b} <= words for words in groups[center])
 
 
-def check_lists(before, after, remove_unknown):
-    """Checks that each list that isn't fixed has its neighbors, up to date, and no other cells."""
-    was = entries_of(before)
-    wanted = {}
+def check_lists(before, after, remove_unknown, reasons):
+    """Checks that each list that isn't fixed has its neighbors and no other cells. An entry is up
+    to date unless that would clash, and then it's as it was and the report ends with the reason."""
+    was, now = entries_of(before), entries_of(after)
+    known = collections.defaultdict(set)  # A cell and a signal, and who has it in or around there.
+    for (name, other), listed in now.items():
+        known[name, listed].add(other)
+        for center, near in itertools.product({name, other} & after.keys(), repeat=2):
+            known[center, described(after[near])].add(near)
+
+    wanted, left_out = {}, {}
     for (name, other), listed in was.items():
         if other in after:
-            wanted[name, other] = described(after[other])
-            wanted[other, name] = described(after[name])
+            for link in (name, other), (other, name):
+                right = described(after[link[1]])
+                if known[link[0], right] == {link[1]} or was.get(link) == right:
+                    wanted[link] = right
+                elif link in was:
+                    wanted[link] = was[link]
+                    left_out[link] = "keeps its outdated entry for {}, because the right one"
+                else:
+                    left_out[link] = "gets no entry for {}, because it"
         elif not remove_unknown:
             wanted[name, other] = listed
             assert signal(after[name]) == signal(before[name])
@@ -150,7 +164,11 @@ def check_lists(before, after, remove_unknown):
         return {link: value for link, value in entries.items()
                 if before[link[0]].get("fixed") != "true"}
 
-    assert unfixed(entries_of(after)) == unfixed(wanted)
+    assert unfixed(now) == unfixed(wanted)
+    lines = [f"  {name} {reason.format(other)} would clash"
+             for (name, other), reason in sorted(unfixed(left_out).items())]
+    assert lines and reasons[-len(lines):] == lines
+    assert not any(line.endswith("would clash") for line in reasons[:-len(lines)])
 
 
 def check_rules(before, after):
@@ -166,7 +184,7 @@ def check_rules(before, after):
 
 factory = make_factory()
 for path, options in [("kept.xml", []), ("removed.xml", ["--remove-unknown"])]:
-    code, (findings, proposed, remaining, _) = run(factory, "--propose", path, *options)
+    code, (findings, proposed, remaining, reasons) = run(factory, "--propose", path, *options)
     assert code == 3
     check_reported(cells_of(factory), findings)
     assert len({line.split()[0] for line in findings}) == 5
@@ -175,6 +193,6 @@ for path, options in [("kept.xml", []), ("removed.xml", ["--remove-unknown"])]:
     assert len(changes.findall("station/cell/*")) == len(proposed)
     apply(changes, changed)
     check_rules(cells_of(factory), cells_of(changed))
-    check_lists(cells_of(factory), cells_of(changed), remove_unknown=bool(options))
+    check_lists(cells_of(factory), cells_of(changed), bool(options), reasons)
     check_reported(cells_of(changed), remaining)
     assert run(changed) == (1, [remaining])
