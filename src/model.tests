@@ -165,6 +165,25 @@ fn is_entry_wrong(network: Network, from: Str, to: Str) -> Bool {
       or network.entries.get(Link { from, to }) != network.cells.get(to)?.signal)
 }
 
+// Tries every combination of the repairs that are left in one list, and returns whether any of them
+// could have been made without a clash.
+pub fn can_repair_more(network: Network, from: Str) -> Bool {
+  if has_fixed_list(network, from) { return false }
+  left = names.filter(to => network.cells.has(to) and is_entry_wrong(network, from, to))
+  for combination in 1..(1 << left.size) {
+    var repaired = copy network
+    for at, to in left {
+      if (combination >> at) % 2 == 1 {
+        repaired.put_entry(Link { from, to }, network.cells[to].signal)
+      }
+    }
+
+    if not has_clashing_edit(network, repaired) { return true }
+  }
+
+  false
+}
+
 fn reason_lines(network: Network) -> List<Text> {
   var pcis = List<Text>(), lists = List<Text>(), repairs = List<Text>()
   clashes = mix_ups(network)

@@ -1,7 +1,7 @@
 import ./audit { audit }
 import ./model
 import ./network { Cell }
-import ./sketch { DrawnNetwork, nr, sketch }
+import ./sketch { DrawnHub, DrawnNetwork, nr, sketch }
 
 test "a clash that comes from a stale entry needs no new PCI" {
   expect repair(sketch("a=1 b=2 c=3 a-b a>c=2")) == sketch("a=1 b=2 c=3 a-b a-c")
@@ -95,12 +95,38 @@ test "by the model, a repair adds no clash, and leaves nothing more to repair" (
   if audit(before).count() == 0 { expect after == before }
 }
 
-test "by the model, no entry that's added or updated is in a clash" (
+fn expect_just_the_safe_repairs(before: Network, after: Network) {
+  expect not model.has_clashing_edit(before, after)
+  expect after.cells.all((id, _) => not model.can_repair_more(after, id))
+}
+
+test "by the model, no entry that's added or updated is in a clash, and no more could be" (
   drawn: DrawnNetwork,
   remove_unknown: Bool,
 ) {
   before = drawn.build()
-  expect not model.has_clashing_edit(before, repair(before, remove_unknown))
+  expect_just_the_safe_repairs(before, repair(before, remove_unknown))
+}
+
+test "the same holds in a list whose repairs depend on one another" (
+  drawn: DrawnHub,
+  remove_unknown: Bool,
+) {
+  before = drawn.build()
+  after = repair(before, remove_unknown)
+  expect_just_the_safe_repairs(before, after)
+  expect model.mix_ups(before).has_all(model.mix_ups(after))
+}
+
+test "an entry that's put right has no say in which cells move, or where" (drawn: DrawnHub) {
+  before = drawn.build()
+  after = repair(before)
+  var mended = copy before
+  for link, signal in after.entries {
+    if after.signal(link.to) == signal { mended.put_entry(link, before.cells[link.to].signal) }
+  }
+
+  expect repair(mended) == after
 }
 
 test "with no fixed cells, everything is repaired" (drawn: DrawnNetwork) {

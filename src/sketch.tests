@@ -78,3 +78,36 @@ pub fn DrawnNetwork.build(self) -> Network {
 
   network
 }
+
+// One cell with every other name as its neighbor. Most keep their PCIs and most entries are
+// outdated, so that repairs depend on one another.
+pub type HubPci = Int where 0 <= it <= 5
+pub type DrawnEntry = missing | right | gives(HubPci) | gives_pci_of(CellNumber)
+pub data DrawnHub { cells: [(HubPci, Fixed?); 5], entries: [DrawnEntry; 4], unknown: HubPci? }
+
+pub fn DrawnHub.build(self) -> Network {
+  var network = Network.new()
+  for number, (pci, fixed) in @cells {
+    network.put_cell(names[number], Cell {
+      station: "hall",
+      signal: nr(pci),
+      fixed: fixed else :pci,
+    })
+  }
+
+  for at, entry in @entries {
+    link = Link { from: names[0], to: names[at + 1] }
+    match entry {
+      :missing => network.put_entry(link.reversed(), nr(@cells[0].0))
+      :right => network.put_entry(link, nr(@cells[at + 1].0))
+      :gives(pci) => network.put_entry(link, nr(pci))
+      :gives_pci_of(number) => network.put_entry(link, nr(@cells[number].0))
+    }
+  }
+
+  if @unknown is some(pci) {
+    network.put_entry(Link { from: names[0], to: "gone" }, nr(pci))
+  }
+
+  network
+}
