@@ -14,6 +14,7 @@ pub spec fn is_safe_change(before: Network, after: Network) -> Bool {
     and adds_no_neighbors(before, after)
     and rewrites_no_unknown_entry(before, after)
     and renumbers_only_in_clashes(before, after)
+    and renumbers_out_of_clashes(before, after)
     and renumbers_none_that_list_unknown(before, after)
 }
 
@@ -95,6 +96,12 @@ pub spec fn renumbers_only_in_clashes(before: Network, after: Network) -> Bool {
   }
 }
 
+pub spec fn renumbers_out_of_clashes(before: Network, after: Network) -> Bool {
+  every id: CellId {
+    if after.signal(id) != before.signal(id) { not is_in_clash(after, id) }
+  }
+}
+
 // The unknown cell probably has an entry that leads back, which no change could update.
 pub spec fn renumbers_none_that_list_unknown(before: Network, after: Network) -> Bool {
   every link: Link {
@@ -125,6 +132,31 @@ spec fn would_clash(network: Network, link: Link) -> Bool {
     and (network.signal(link.from) == signal or any other: CellId {
       other != link.to and clashes.knows_by(network, link.from, other, signal)
     })
+}
+
+// No repair is left that could be made, even if it takes several at once, as with two entries that
+// have each other's PCIs.
+pub spec fn leaves_no_repair(network: Network) -> Bool {
+  every links: [Link], link: Link {
+    if can_repair_together(network, links) { not links.has(link) }
+  }
+}
+
+// Each of these entries needs repair and may change, and would be in no clash once all were right.
+pub spec fn can_repair_together(network: Network, links: [Link]) -> Bool {
+  every link: Link {
+    if links.has(link) {
+      needs_repair(network, link)
+        and not network.is_list_fixed(link.from)
+        and network.signal(link.to) is some(signal)
+        and network.signal(link.from) != signal
+        and every other: CellId {
+          if other != link.to and clashes.knows_by(network, link.from, other, signal) {
+            links.has(Link { from: link.from, to: other }) and network.signal(other) != signal
+          }
+        }
+    }
+  }
 }
 
 // An entry for a cell that's in no export goes exactly if that was asked for, and its list may
@@ -178,4 +210,27 @@ pub proof fn safe_changes_leave_sound_networks(before: Network, after: Network) 
 pub proof fn safe_changes_add_up(first: Network, second: Network, third: Network) {
   require is_safe_change(first, second) and is_safe_change(second, third)
   claim is_safe_change(first, third)
+}
+
+pub proof fn working_entries_add_up(first: Network, second: Network, third: Network) {
+  require writes_only_working_entries(first, second) and writes_only_working_entries(second, third)
+  require is_safe_change(second, third)
+  claim writes_only_working_entries(first, third)
+
+  safe_changes_strand_no_cart(second, third)
+}
+
+pub proof fn no_repair_left_means_mended(network: Network) {
+  require leaves_no_repair(network)
+  claim are_lists_mended(network)
+
+  prove every link: Link {
+    if needs_repair(network, link) {
+      network.is_list_fixed(link.from) or would_clash(network, link)
+    }
+  } by {
+    spec alone: [Link] = [link]
+    prove alone.has(link)
+    prove not can_repair_together(network, alone)
+  }
 }

@@ -11,7 +11,8 @@ pub data Proposal { changes: List<Change>, after: Network, remaining: Findings }
 pub fn propose(before: Network, remove_unknown: Bool = false) -> Proposal {
   claim is_safe_change(before, result.after)
   claim promises.writes_only_working_entries(before, result.after)
-  claim are_lists_mended(result.after)
+  claim promises.leaves_no_repair(result.after)
+  claim are_lists_mended(result.after) by { promises.no_repair_left_means_mended(result.after) }
   claim removes_unknown_on_request(before, result.after, remove_unknown)
   claim every id: CellId { not can_resolve(result.after, id) }
   claim result.changes == changes.between(before, result.after)
@@ -22,6 +23,16 @@ pub fn propose(before: Network, remove_unknown: Bool = false) -> Proposal {
 
   claim are_the_findings(result.after, result.remaining)
   claim (result.remaining.count() == 0) == is_sound(result.after)
+
+  // A station is never left with two entries that it can't tell apart, unless it had just those.
+  claim every cell: CellId, a: CellId, b: CellId {
+    (first, second) = (Link { from: cell, to: a }, Link { from: cell, to: b })
+    if a != b
+        and result.after.entries.get(first) is some(listed)
+        and result.after.entries.get(second) == listed {
+      before.entries.get(first) == listed and before.entries.get(second) == listed
+    }
+  }
 
   // No cart loses a way that worked, no entry goes unasked, and a sound network is left alone.
   claim every link: Link {

@@ -3,7 +3,7 @@ import ./audit
 import ./clashes { is_in_clash, knows_by }
 import ./lists
 import ./network { Cell, CellId, Link, Network }
-import ./promises { is_safe_change }
+import ./promises { is_safe_change, writes_only_working_entries }
 import ./radio { Signal }
 
 // Why a cell has to keep its PCI.
@@ -159,6 +159,7 @@ pub fn renumber(edit network: Network, edit usage: Usage, id: CellId) -> Bool {
   claim result == can_resolve(old network, id)
   claim result or identical(network, old network)
   claim is_safe_change(old network, network)
+  claim writes_only_working_entries(old network, network)
   claim every link: Link { network.entries.has(link) == (old network).entries.has(link) }
 
   if obstacle(network, id) is not none { return false }
@@ -183,7 +184,7 @@ proof fn free_signal_is_safe(before: Network, after: Network, id: CellId, signal
   require may_renumber(before, id) and is_in_clash(before, id) and is_free(before, id, signal)
   require before.signal(id) is some(was) and was.radio == signal.radio and was.arfcn == signal.arfcn
   require is_renumbered(before, after, id, signal)
-  claim is_safe_change(before, after)
+  claim is_safe_change(before, after) and writes_only_working_entries(before, after)
 
   prove every cell: CellId, other: CellId, known: Signal {
     knows_by(after, cell, other, known)

@@ -3,14 +3,16 @@ import ./clashes { Collision, collides, confuses, is_in_clash }
 import ./lists
 import ./network { CellId, Link, Network }
 import ./promises {
-  are_lists_mended, is_safe_change, removes_unknown_on_request, safe_changes_add_up,
+  is_safe_change, leaves_no_repair, removes_unknown_on_request, safe_changes_add_up,
+  working_entries_add_up, writes_only_working_entries,
 }
 import ./radio { Signal }
 import ./renumber { can_resolve, renumber }
 
 pub fn repair(before: Network, remove_unknown: Bool = false) -> Network {
   claim is_safe_change(before, result)
-  claim are_lists_mended(result)
+  claim writes_only_working_entries(before, result)
+  claim leaves_no_repair(result)
   claim removes_unknown_on_request(before, result, remove_unknown)
   claim every id: CellId { not can_resolve(result, id) }
 
@@ -26,24 +28,54 @@ pub fn repair(before: Network, remove_unknown: Bool = false) -> Network {
     repairs = lists.possible_repairs(pruned, movable)
     var network = copy pruned
     lists.write_entries(edit network, repairs)
+    spec mended = network
     settle(edit network)
     movable.retain(id => network.signal(id) != pruned.signal(id))
-    if lists.possible_repairs(pruned, movable) == repairs { return network }
+    if lists.possible_repairs(pruned, movable) == repairs {
+      // Each stage is safe, and so the whole repair is.
+      proof lists.mending_is_safe(pruned, mended, repairs)
+      proof safe_changes_add_up(pruned, mended, network)
+      proof safe_changes_add_up(before, pruned, network)
+      proof lists.clear_repairs_work(pruned, mended, network, movable, repairs)
+      return network
+    }
   }
 }
 
 // A move can make room for a repair that was left out, and a repair can free a PCI for a move.
 fn settle(edit network: Network) {
+  claim is_safe_change(old network, network) and writes_only_working_entries(old network, network)
+  claim every link: Link {
+    if (old network).entries.has(link) { network.entries.has(link) }
+  }
+
+  claim leaves_no_repair(network)
+  claim every id: CellId { not can_resolve(network, id) }
+
   loop {
+    invariant is_safe_change(old network, network)
+      and writes_only_working_entries(old network, network)
+    invariant every link: Link {
+      if (old network).entries.has(link) { network.entries.has(link) }
+    }
+
+    spec start = network
     resolve_clashes(edit network)
+    proof safe_changes_add_up(old network, start, network)
+    proof working_entries_add_up(old network, start, network)
     repairs = lists.possible_repairs(network)
     if repairs.is_empty() { return }
+    spec resolved = network
     lists.write_entries(edit network, repairs)
+    proof lists.mending_is_safe(resolved, network, repairs)
+    proof lists.clear_repairs_work(resolved, network, network, Set(), repairs)
+    proof safe_changes_add_up(old network, resolved, network)
+    proof working_entries_add_up(old network, resolved, network)
   }
 }
 
 fn resolve_clashes(edit network: Network) {
-  claim is_safe_change(old network, network)
+  claim is_safe_change(old network, network) and writes_only_working_entries(old network, network)
   claim every link: Link { network.entries.has(link) == (old network).entries.has(link) }
   claim every id: CellId { not can_resolve(network, id) }
 
@@ -65,6 +97,7 @@ fn resolve_clashes(edit network: Network) {
       spec earlier = network
       if renumber(edit network, edit usage, id) { has_changed = true }
       proof safe_changes_add_up(old network, earlier, network)
+      proof working_entries_add_up(old network, earlier, network)
     }
   }
 }

@@ -24,6 +24,10 @@ pub fn of_proposal(proposal: Proposal) -> Text {
       + counted_list(finding_lines(proposal.after, proposal.remaining), "finding")
   )
 
+  claim if not reasons(proposal).is_empty() {
+    result.ends_with("\nWhy they remain:\n" + indented(reasons(proposal)))
+  }
+
   after = proposal.after
   change_count = proposal.changes.size.with_noun("change", "changes")
   var sections: List<Text> = [
@@ -31,9 +35,8 @@ pub fn of_proposal(proposal: Proposal) -> Text {
     findings_section("Audit after the changes", after, proposal.remaining),
   ]
 
-  reasons = repair.clashing_cells(after).sorted().map(id => kept_pci_line(after, id))
-    + list_reasons(after, proposal.remaining)
-  if not reasons.is_empty() { sections.push(section("Why they remain:", reasons)) }
+  lines = reasons(proposal)
+  if not lines.is_empty() { sections.push(section("Why they remain:", lines)) }
 
   // These steps keep the proof quick.
   prove sections[0] == "Proposal" + counted_list(proposal.changes.map(change_line), "change")
@@ -70,6 +73,34 @@ fn change_line(change: Change) -> Text {
   }
 }
 
+fn reasons(proposal: Proposal) -> List<Text> {
+  // Each outdated or missing entry that remains has its reason.
+  claim every link: Link {
+    if is_unrepaired(proposal.remaining, link) {
+      any line in result { explains(line, proposal.after, link) }
+    }
+  }
+
+  repair.clashing_cells(proposal.after).sorted().map(id => kept_pci_line(proposal.after, id))
+    + list_reasons(proposal.after, proposal.remaining)
+}
+
+spec fn is_unrepaired(findings: Findings, link: Link) -> Bool {
+  findings.outdated.has(link) or findings.one_way.has(Link { from: link.to, to: link.from })
+}
+
+spec fn explains(line: Str, network: Network, link: Link) -> Bool {
+  line
+    == link.from
+      + if network.is_list_fixed(link.from) {
+        " keeps its neighbor list, because it's fixed"
+      } else if network.entries.has(link) {
+        " keeps its outdated entry for " + link.to + ", because the right one would clash"
+      } else {
+        " gets no entry for " + link.to + ", because it would clash"
+      }
+}
+
 fn kept_pci_line(network: Network, id: CellId) -> Text {
   reason = match renumber.obstacle(network, id) {
     some(:fixed) => "it's fixed"
@@ -84,19 +115,44 @@ fn kept_pci_line(network: Network, id: CellId) -> Text {
 // Explains the lists that are kept whole or keep unknown entries, and then each repair that's left
 // out.
 fn list_reasons(network: Network, findings: Findings) -> List<Text> {
+  claim every link: Link {
+    if is_unrepaired(findings, link) {
+      any line in result { explains(line, network, link) }
+    }
+  }
+
   unrepaired = findings.outdated + findings.one_way.map(link => link.reversed())
   kept = unrepaired.filter(link => network.is_list_fixed(link.from)) + findings.unknown
   left_out = unrepaired.filter(link => not network.is_list_fixed(link.from))
-  Set.of(kept.map(link => link.from)).keys().sorted().map(id => kept_list_line(network, id))
-    + left_out.sorted_by(link => (link.from, link.to)).map(link => left_out_line(network, link))
+  lists = Set.of(kept.map(link => link.from)).keys().sorted()
+  repairs = left_out.sorted_by(link => (link.from, link.to))
+  lines =
+    lists.map(id => kept_list_line(network, id)) + repairs.map(link => left_out_line(network, link))
+  prove every link: Link {
+    if is_unrepaired(findings, link) { unrepaired.has(link) }
+  }
+
+  prove every link: Link {
+    if unrepaired.has(link) {
+      if network.is_list_fixed(link.from) { lists.has(link.from) } else { repairs.has(link) }
+    }
+  }
+
+  lines
 }
 
 fn kept_list_line(network: Network, id: CellId) -> Text {
+  claim every to: CellId {
+    if network.is_list_fixed(id) { explains(result, network, Link { from: id, to }) }
+  }
+
   if network.is_list_fixed(id) { return "{id} keeps its neighbor list, because it's fixed" }
   "{id} keeps its unknown entries: add the missing exports, or use --remove-unknown"
 }
 
 fn left_out_line(network: Network, link: Link) -> Text {
+  claim network.is_list_fixed(link.from) or explains(result, network, link)
+
   if network.entries.has(link) {
     "{link.from} keeps its outdated entry for {link.to}, because the right one would clash"
   } else {
