@@ -32,11 +32,12 @@ pub fn repair(before: Network, remove_unknown: Bool = false) -> Network {
     settle(edit network)
     movable.retain(id => network.signal(id) != pruned.signal(id))
     if lists.possible_repairs(pruned, movable) == repairs {
-      // Each stage is safe, and so the whole repair is.
       proof lists.mending_is_safe(pruned, mended, repairs)
       proof safe_changes_add_up(pruned, mended, network)
-      proof safe_changes_add_up(before, pruned, network)
       proof lists.clear_repairs_work(pruned, mended, network, movable, repairs)
+
+      // Each stage is safe, and so the whole repair is.
+      proof safe_changes_add_up(before, pruned, network)
       return network
     }
   }
@@ -61,7 +62,6 @@ fn settle(edit network: Network) {
 
     spec start = network
     resolve_clashes(edit network)
-    proof safe_changes_add_up(old network, start, network)
     proof working_entries_add_up(old network, start, network)
     repairs = lists.possible_repairs(network)
     if repairs.is_empty() { return }
@@ -70,7 +70,6 @@ fn settle(edit network: Network) {
     proof lists.mending_is_safe(resolved, network, repairs)
     proof lists.clear_repairs_work(resolved, network, network, Set(), repairs)
     proof safe_changes_add_up(old network, resolved, network)
-    proof working_entries_add_up(old network, resolved, network)
   }
 }
 
