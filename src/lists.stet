@@ -1,10 +1,9 @@
 // Repairs neighbor lists, without changing any cell's signal.
 import ./audit
-import ./clashes { is_in_clash, knows_by }
+import ./clashes { knows_by }
+import ./contested { are_contested, contested_signals, holds }
 import ./network { CellId, Link, Network }
-import ./promises {
-  can_hand_over, can_repair_together, is_safe_change, needs_repair, writes_only_working_entries,
-}
+import ./promises { can_repair_together, is_safe_change, needs_repair, writes_only_working_entries }
 import ./radio { Signal }
 
 // Returns the outdated and missing entries that can be made right without a clash, once all of them
@@ -19,13 +18,13 @@ pub fn possible_repairs(network: Network, movable: Set<CellId> = Set()) -> List<
   wanted =
     (audit.outdated_entries(network) + missing).filter(link => not network.is_list_fixed(link.from))
 
-  var contested = Map<CellId, Set<Signal>>()
+  var by_list = Map<CellId, Set<Signal>>()
   for done, link in wanted {
-    invariant every earlier in wanted[..done] { contested.has(earlier.from) }
-    invariant every cell, signals in contested { are_contested(network, cell, movable, signals) }
+    invariant every earlier in wanted[..done] { by_list.has(earlier.from) }
+    invariant every cell, signals in by_list { are_contested(network, cell, movable, signals) }
 
-    if not contested.has(link.from) {
-      contested[link.from] = contested_signals(network, link.from, movable)
+    if not by_list.has(link.from) {
+      by_list[link.from] = contested_signals(network, link.from, movable)
     }
   }
 
@@ -35,19 +34,19 @@ pub fn possible_repairs(network: Network, movable: Set<CellId> = Set()) -> List<
 
   prove every link: Link {
     if wanted.has(link) {
-      contested.get(link.from) is some(signals)
+      by_list.get(link.from) is some(signals)
         and are_contested(network, link.from, movable, signals)
     }
   }
 
   repairs = wanted.filter(
-    link => movable.has(link.to) or not contested[link.from].has(network.cells[link.to].signal)
+    link => movable.has(link.to) or not by_list[link.from].has(network.cells[link.to].signal)
   )
 
   prove every link: Link {
     repairs.has(link)
       == (wanted.has(link)
-        and (movable.has(link.to) or not contested[link.from].has(network.cells[link.to].signal)))
+        and (movable.has(link.to) or not by_list[link.from].has(network.cells[link.to].signal)))
   }
 
   repairs
@@ -76,159 +75,6 @@ pub spec fn are_clear(network: Network, movable: Set<CellId>, repairs: [Link]) -
         }
     }
   }
-}
-
-// Returns the signals that would be in a clash in this cell's list, however it was repaired.
-fn contested_signals(network: Network, cell: CellId, movable: Set<CellId>) -> Set<Signal> {
-  claim are_contested(network, cell, movable, result)
-
-  holders = lasting_holders(network, cell, movable)
-  var pending = holders.filter((_, ids) => ids.size > 1).keys(), contested = Set<Signal>()
-  prove every signal, ids in holders {
-    if ids.size > 1 { is_shared(network, cell, movable, signal) }
-  } by {
-    spec names = ids.keys()
-    prove holds(network, cell, movable, names[0], signal)
-      and holds(network, cell, movable, names[1], signal)
-  }
-
-  prove every signal: Signal {
-    pending.has(signal) == is_shared(network, cell, movable, signal)
-  }
-
-  proof shared_are_beyond_repair(network, cell, movable)
-
-  // The entry for a cell with a contested signal stays, so the signal that it gives is contested
-  // too.
-  while pending.pop() is some(signal) {
-    invariant every shared: Signal {
-      if is_shared(network, cell, movable, shared) { contested.has(shared) or pending.has(shared) }
-    }
-
-    invariant every id: CellId, held: Signal, listed: Signal {
-      if contested.has(held)
-          and holds(network, cell, movable, id, held)
-          and network.entries.get(Link { from: cell, to: id }) == listed {
-        contested.has(listed) or pending.has(listed)
-      }
-    }
-
-    invariant every found: Signal {
-      if contested.has(found) or pending.has(found) { is_beyond_repair(network, cell, found) }
-    }
-
-    if contested.add(signal) and holders.get(signal) is some(ids) {
-      given = ids.keys().filter_map(id => network.entries.get(Link { from: cell, to: id }))
-      proof entries_are_beyond_repair(network, cell, movable, signal, given)
-      pending.append(given)
-    }
-  }
-
-  contested
-}
-
-// They include each shared signal and what the entries for its holders give, and none that a repair
-// could give.
-spec fn are_contested(
-  network: Network,
-  cell: CellId,
-  movable: Set<CellId>,
-  signals: Set<Signal>,
-) -> Bool {
-  (every shared: Signal {
-    if is_shared(network, cell, movable, shared) { signals.has(shared) }
-  })
-    and (every id: CellId, held: Signal, listed: Signal {
-      if signals.has(held)
-          and holds(network, cell, movable, id, held)
-          and network.entries.get(Link { from: cell, to: id }) == listed {
-        signals.has(listed)
-      }
-    })
-    and every signal: Signal {
-      if signals.has(signal) { is_beyond_repair(network, cell, signal) }
-    }
-}
-
-spec fn is_shared(network: Network, cell: CellId, movable: Set<CellId>, signal: Signal) -> Bool {
-  any a: CellId, b: CellId {
-    a != b and holds(network, cell, movable, a, signal) and holds(network, cell, movable, b, signal)
-  }
-}
-
-spec fn is_beyond_repair(network: Network, cell: CellId, signal: Signal) -> Bool {
-  every links: [Link], to: CellId {
-    if can_repair_together(network, links) and network.signal(to) == signal {
-      not links.has(Link { from: cell, to })
-    }
-  }
-}
-
-proof fn shared_are_beyond_repair(network: Network, cell: CellId, movable: Set<CellId>) {
-  claim every signal: Signal {
-    if is_shared(network, cell, movable, signal) { is_beyond_repair(network, cell, signal) }
-  }
-}
-
-proof fn entries_are_beyond_repair(
-  network: Network,
-  cell: CellId,
-  movable: Set<CellId>,
-  held: Signal,
-  given: [Signal],
-) {
-  require is_beyond_repair(network, cell, held)
-  require every listed in given {
-    any id: CellId {
-      holds(network, cell, movable, id, held)
-        and network.entries.get(Link { from: cell, to: id }) == listed
-    }
-  }
-
-  claim every listed in given { is_beyond_repair(network, cell, listed) }
-}
-
-spec fn holds(
-  network: Network,
-  cell: CellId,
-  movable: Set<CellId>,
-  id: CellId,
-  signal: Signal,
-) -> Bool {
-  not movable.has(id)
-    and (id == cell or network.are_neighbors(cell, id))
-    and if network.cells.has(id) {
-      network.signal(id) == signal
-    } else {
-      network.entries.get(Link { from: cell, to: id }) == signal
-    }
-}
-
-// Groups a cell and its neighbors by the signals that they keep. An unknown cell has its entry's.
-fn lasting_holders(
-  network: Network,
-  cell: CellId,
-  movable: Set<CellId>,
-) -> Map<Signal, Set<CellId>> {
-  claim every signal: Signal, id: CellId {
-    (result.get(signal) is some(ids) and ids.has(id)) == holds(network, cell, movable, id, signal)
-  }
-
-  var holders = Map<Signal, Set<CellId>>()
-  near = network.neighbors(cell) + [cell]
-  for done, id in near {
-    invariant every signal: Signal, other: CellId {
-      (holders.get(signal) is some(ids) and ids.has(other))
-        == (near[..done].has(other) and holds(network, cell, movable, other, signal))
-    }
-
-    if not movable.has(id) {
-      signal = network.signal(id) else network.entries[Link { from: cell, to: id }]
-      holders.get_or_insert(signal, Set()).add(id)
-    }
-  }
-
-  holders
 }
 
 // Makes each of these entries give what its cell broadcasts, unless its list is fixed.

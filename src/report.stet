@@ -112,8 +112,7 @@ fn kept_pci_line(network: Network, id: CellId) -> Text {
   "{id} keeps its PCI, because {reason}"
 }
 
-// Explains the lists that are kept whole or keep unknown entries, and then each repair that's left
-// out.
+// Explains the fixed lists and the unknown entries, and then each repair that's left out.
 fn list_reasons(network: Network, findings: Findings) -> List<Text> {
   claim every link: Link {
     if is_unrepaired(findings, link) {
