@@ -22,7 +22,7 @@ Build it with `stet build`, which needs Go 1.23 or later and a C compiler. Keep 
 
 Without `--propose`, it only audits. The change file mustn't exist yet. If findings remain, the report says why.
 
-Give it every station's export. A cell that's in none is assumed to be on the air, so the cells that list it keep those entries and their own PCIs. If such cells are really retired, add `--remove-unknown`.
+Give it every station's export. A cell that's in none is assumed to be on the air, so the cells that list it keep those entries and their own PCIs. If such cells are really retired, add `--remove-unknown`. With that option, a forgotten or empty export costs live cells their entries, and the second audit doesn't show it, so read the removals before you apply them.
 
 | Finding | Meaning |
 |-|-|
@@ -34,9 +34,20 @@ Give it every station's export. A cell that's in none is assumed to be on the ai
 
 Two cells are neighbors if either lists the other. Both a neighbor's real PCI and the one in the entry for it can clash, and the report marks the second kind "(as listed)".
 
+A proposal adds or updates an entry only if that entry is in no clash once all the changes are made. Otherwise the link stays one-way, or the entry stays as it was, and the report ends with a line for it:
+
+    H gets no entry for B, because it would clash
+    H keeps its outdated entry for B, because the right one would clash
+
+So of two missing entries that would share a PCI, neither is added. An entry that stays outdated still counts with the PCI that it gives: no cell is moved to that, and a cell that's in a clash with it moves if it may.
+
+The search for new PCIs is greedy. It may renumber more cells than necessary, or leave a clash that a complete new plan would avoid.
+
 It exits with 0 if nothing was found, 1 if there are findings, 2 for bad arguments or files, and 3 if findings remain after the proposal.
 
 ## The exports
+
+This is the only format that's read, so a vendor's own has to be converted to it.
 
     <station id="Lager">
       <cell id="L1" radio="nr" arfcn="650688" pci="10" fixed="pci">
@@ -49,6 +60,7 @@ It exits with 0 if nothing was found, 1 if there are findings, 2 for bad argumen
 - `fixed="true"` keeps the whole cell as it is. That includes its entries, so the cells that it lists keep their PCIs too. `fixed="pci"` keeps only its own PCI. The default is `false`.
 - Files are UTF-8 or ISO-8859-1. Other elements and attributes are refused, with their file and line.
 - Spell a cell's name the same way everywhere. A name that a wrong encoding has garbled is refused, and so are two that look the same: they differ only in invisible characters, in their kind or number of spaces, or in how an accent is stored.
+- Names that differ in case, a dash or an alphabet are different cells. So an entry that's misspelled in such a way is unknown, and `--remove-unknown` removes it.
 
 ## The change file
 
@@ -74,11 +86,13 @@ The audit:
 A proposal:
 
 - When it changes a cell's PCI, every entry for that cell gets the new one.
-- It creates no collision or confusion that wasn't there before. An entry that was right and in no clash stays so. A clash that remains can spread into a list, though: a repaired entry may give the same PCI as another there.
+- It creates no collision or confusion that wasn't there before. An entry that was right and in no clash stays so.
+- No entry that it adds or updates is in a clash afterwards. Its PCI and frequency aren't those of the listing cell, or of another of that cell's neighbors, really or as listed.
 - A fixed cell keeps its PCI, and with `fixed="true"` its entries. No cell changes frequency.
 - It renumbers only cells that are in a clash, and none that keeps an entry for an unknown cell. It leaves a network with no findings alone.
 - It leaves a cell's PCI in a clash only if that's fixed, a `fixed="true"` cell lists it, it lists an unknown cell, or every other PCI is taken nearby.
-- An entry for an exported cell is never removed or made wrong, and a new entry is only ever the way back of an old one. Afterwards, only a fixed cell's list can have an outdated or missing entry.
+- An entry for an exported cell is never removed or made wrong, and a new entry is only ever the way back of an old one.
+- An outdated or missing entry is left only in a fixed list, or where the right entry would clash, and "Why they remain" has a line that says which. With the PCIs that it ends with, no more entries could be repaired, even several at once.
 - An entry for an unknown cell is never rewritten. It's removed exactly if you give `--remove-unknown` and its list isn't fixed.
 
 What you get:
@@ -98,7 +112,7 @@ The Go code runs in a sandbox, with no access to your files or the network. Look
 Besides hand-written cases, the whole command is run on generated networks. Its change file is applied, and its report is compared with a plain model's. test/round_trip.py does much the same for 4,900 cells, with another XML library and an audit of its own.
 
 - The Go code, which turns XML into elements and back. Which exports are accepted, which names are garbled or look the same, and that all the exports go into one network.
-- The rest of each line's wording, such as "add" or "update", the PCIs in an outdated entry's line and "(as listed)". The counts of cells and entries, and the section "Why they remain".
+- The rest of each line's wording, such as "add" or "update", the PCIs in an outdated entry's line and "(as listed)". The counts of cells and entries, and the rest of "Why they remain": the lines on PCIs and unknown entries, their order, and that there are no others.
 - That no finding or change is given twice, and that the order of the exports doesn't matter.
 - That a run finishes, and that the change file is whole or absent after a crash.
-- Which cell of a clash moves, and which free PCI it gets. The search is greedy, so it may renumber more cells than necessary, or leave a clash that a complete new plan would avoid.
+- Which cell of a clash moves, and which free PCI it gets.
