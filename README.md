@@ -39,7 +39,7 @@ A proposal adds or updates an entry only if that entry is in no clash once all t
     H gets no entry for B, because it would clash
     H keeps its outdated entry for B, because the right one would clash
 
-So of two missing entries that would share a PCI, neither is added. An entry that stays outdated still counts with the PCI that it gives: no cell is moved to that, and a cell that's in a clash with it moves if it may.
+So of two missing entries that would share a PCI, neither is added. An entry that stays outdated still counts with the PCI that it gives: no cell is moved into a clash with it, and a cell that's in a clash with it moves if it may.
 
 The search for new PCIs is greedy. It may renumber more cells than necessary, or leave a clash that a complete new plan would avoid.
 
