@@ -1,4 +1,5 @@
 import ./sketch { sketch }
+import ./attributes
 
 const export_a = """
   <station id="hall">
@@ -89,7 +90,7 @@ fn names_in(encoding: Str, station: [u8], cell: [u8], neighbor: [u8]) -> List<Te
     "'/></cell></station>",
   ])
   var network = Network.new()
-  add_export(edit network, document) catch InvalidExport(_) { return none }
+  add_export(edit network, document) catch attributes.InvalidFile(_) { return none }
   link = network.entries.keys()[0]
   [network.cells[link.from].station, link.from, link.to]
 }
@@ -121,12 +122,12 @@ test "a name is read as it was meant, or refused if the encoding was mixed up" (
 test "a damaged export is read or refused, with no panic" (position: u16, byte: u8) {
   var document = copy export_a.bytes, network = Network.new()
   document[Int(position) % export_a.size] = byte
-  add_export(edit network, document) catch InvalidExport(_) {}
+  add_export(edit network, document) catch attributes.InvalidFile(_) {}
 }
 
 test "an export that's cut short is always refused" {
   for size in 0..export_a.size {
     var network = Network.new()
-    expect add_export(edit network, export_a.bytes[..size]) fails InvalidExport { .. }
+    expect add_export(edit network, export_a.bytes[..size]) fails attributes.InvalidFile { .. }
   }
 }
