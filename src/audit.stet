@@ -8,7 +8,7 @@ pub data Findings {
   confusions: List<Confusion>,
   outdated: List<Link>,  // The entry doesn't give what its cell broadcasts.
   one_way: List<Link>,   // The entry's cell has no entry that leads back.
-  unknown: List<Link>,   // The entry's cell is in no export.
+  unknown: List<Link>,   // The entry's cell is in no export, and isn't outside.
 }
 
 pub fn Findings.count(self) -> Int {
@@ -26,8 +26,8 @@ pub spec fn are_the_findings(network: Network, findings: Findings) -> Bool {
 
 pub spec fn is_outdated(network: Network, link: Link) -> Bool {
   network.entries.get(link) is some(listed)
-    and network.cells.get(link.to) is some(cell)
-    and listed != cell.signal
+    and network.signal(link.to) is some(broadcast)
+    and listed != broadcast
 }
 
 pub spec fn is_one_way(network: Network, link: Link) -> Bool {
@@ -37,16 +37,18 @@ pub spec fn is_one_way(network: Network, link: Link) -> Bool {
 }
 
 pub spec fn is_unknown(network: Network, link: Link) -> Bool {
-  network.entries.has(link) and not network.cells.has(link.to)
+  network.entries.has(link) and not network.is_known(link.to)
 }
 
 // What a cart needs, said without the five kinds: each entry leads to a cell that broadcasts what
-// it says and lists the way back, and that's like neither the cell that it's in nor another there.
+// it says and, unless it's outside, lists the way back, and that's like neither the cell that it's
+// in nor another there.
 pub spec fn is_sound(network: Network) -> Bool {
   (every link, listed in network.entries {
-    network.cells.get(link.to)?.signal == listed
+    network.signal(link.to) == listed
       and network.cells.get(link.from)?.signal != listed
-      and network.entries.has(Link { from: link.to, to: link.from })
+      and (network.is_outside(link.to)
+        or network.entries.has(Link { from: link.to, to: link.from }))
   })
     and every cell: CellId, a: CellId, b: CellId {
       if a != b and network.entries.get(Link { from: cell, to: a }) is some(listed) {
@@ -104,7 +106,7 @@ pub fn one_way_links(network: Network) -> List<Link> {
 pub fn unknown_entries(network: Network) -> List<Link> {
   claim every link: Link { result.has(link) == is_unknown(network, link) }
 
-  network.entries.filter((link, _) => not network.cells.has(link.to)).keys()
+  network.entries.filter((link, _) => not network.is_known(link.to)).keys()
 }
 
 proof fn no_finding_means_sound(network: Network, findings: Findings) {

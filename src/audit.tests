@@ -27,6 +27,16 @@ test "an entry for a cell that's in no export is unknown, and nothing else" {
   expect findings.unknown == [a_to_b] and findings.count() == 1
 }
 
+test "an entry for an outside cell is neither unknown nor one-way, but can be outdated" {
+  expect audit(sketch("a=1 b=2^ a>b")).count() == 0
+  findings = audit(sketch("a=1 b=2^ a>b=3"))
+  expect findings.outdated == [a_to_b] and findings.count() == 1
+}
+
+test "two cells don't clash just because both list an outside cell" {
+  expect audit(sketch("a=1 b=1 m=2^ a>m b>m")).count() == 0
+}
+
 test "the clashes are the model's" (drawn: DrawnNetwork) {
   network = drawn.build()
   var collisions = Set<Collision>(), groups = Map<(Text, Signal), Set<Text>>()

@@ -9,10 +9,13 @@ pub data Collision { first: CellId, second: CellId, signal: Signal }
 pub data Confusion { cell: CellId, signal: Signal, neighbors: Set<CellId> }
 
 // A cart hears what the neighbor broadcasts, and the cell looks that up among its entries. The two
-// differ when an entry is outdated, and either can send the cart to the wrong cell.
+// differ when an entry is outdated, and either can send the cart to the wrong cell. An outside cell
+// has no neighbors of its own, so it knows nobody.
 pub spec fn knows_by(network: Network, cell: CellId, neighbor: CellId, signal: Signal) -> Bool {
   network.entries.get(Link { from: cell, to: neighbor }) == signal
-    or (network.are_neighbors(cell, neighbor) and network.signal(neighbor) == signal)
+    or (not network.is_outside(cell)
+      and network.are_neighbors(cell, neighbor)
+      and network.signal(neighbor) == signal)
 }
 
 pub spec fn collides(network: Network, cell: CellId, neighbor: CellId, signal: Signal) -> Bool {
@@ -38,6 +41,7 @@ pub fn neighbors_by_signal(network: Network, cell: CellId) -> Map<Signal, Set<Ce
     (result.get(signal) is some(ids) and ids.has(id)) == knows_by(network, cell, id, signal)
   }
 
+  if network.is_outside(cell) { return Map() }
   var groups = Map<Signal, Set<CellId>>()
   neighbors = network.neighbors(cell)
   for done, neighbor in neighbors {

@@ -124,7 +124,7 @@ pub spec fn holds(
 ) -> Bool {
   not movable.has(id)
     and (id == cell or network.are_neighbors(cell, id))
-    and if network.cells.has(id) {
+    and if network.is_known(id) {
       network.signal(id) == signal
     } else {
       network.entries.get(Link { from: cell, to: id }) == signal

@@ -40,13 +40,13 @@ pub fn possible_repairs(network: Network, movable: Set<CellId> = Set()) -> List<
   }
 
   repairs = wanted.filter(
-    link => movable.has(link.to) or not by_list[link.from].has(network.cells[link.to].signal)
+    link => movable.has(link.to) or not by_list[link.from].has(network.known_signal(link.to))
   )
 
   prove every link: Link {
     repairs.has(link)
       == (wanted.has(link)
-        and (movable.has(link.to) or not by_list[link.from].has(network.cells[link.to].signal)))
+        and (movable.has(link.to) or not by_list[link.from].has(network.known_signal(link.to))))
   }
 
   repairs
@@ -83,13 +83,13 @@ pub fn write_entries(edit network: Network, links: [Link]) {
 
   for link in links {
     if not network.is_list_fixed(link.from) {
-      network.put_entry(link, network.cells[link.to].signal)
+      network.put_entry(link, network.known_signal(link.to))
     }
   }
 }
 
 pub spec fn are_written(before: Network, after: Network, links: [Link]) -> Bool {
-  identical(after.cells, before.cells) and every link: Link {
+  identical(after.cells, before.cells) and identical(after.plan, before.plan) and every link: Link {
     after.entries.get(link)
       == if links.has(link) and not before.is_list_fixed(link.from) {
         before.signal(link.to)
@@ -127,12 +127,12 @@ pub proof fn clear_repairs_work(
   claim writes_only_working_entries(before, after)
 }
 
-// Removes the entries for cells that are in no export, from every list that isn't fixed.
+// Removes the entries for unknown cells, from every list that isn't fixed.
 pub fn remove_unknown(edit network: Network) {
   claim is_safe_change(old network, network)
   claim identical(network.cells, old network.cells)
   claim every link: Link {
-    if network.cells.has(link.to) or network.is_list_fixed(link.from) {
+    if network.is_known(link.to) or network.is_list_fixed(link.from) {
       network.entries.get(link) == (old network).entries.get(link)
     } else {
       not network.entries.has(link)

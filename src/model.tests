@@ -1,10 +1,17 @@
-// A slow, plain audit and report, which read only the cells and the entries. Keep them apart from
-// the code that they check, or one slip would change both.
+// A slow, plain audit and report, which read only the cells, the entries and the plan. Keep them
+// apart from the code that they check, or one slip would change both.
 import ./network { Link, Network }
 import ./radio { Signal }
 import ./sketch { names }
 
+fn outside_signal(network: Network, id: Str) -> Signal? { (try network.plan).outside.get(id) }
+
+fn broadcast(network: Network, id: Str) -> Signal? {
+  outside_signal(network, id) else network.cells.get(id)?.signal
+}
+
 fn signals_of_neighbor(network: Network, cell: Str, other: Str) -> List<Signal> {
+  if outside_signal(network, cell) is not none { return [] }
   var signals = List<Signal>()
   for link, listed in network.entries {
     if link.from == cell and link.to == other {
@@ -13,7 +20,7 @@ fn signals_of_neighbor(network: Network, cell: Str, other: Str) -> List<Signal> 
       continue
     }
 
-    if network.cells.get(other) is some(found) { signals.push(found.signal) }
+    if broadcast(network, other) is some(signal) { signals.push(signal) }
   }
 
   signals
@@ -56,7 +63,7 @@ fn described(signal: Signal) -> Text {
 }
 
 fn marked(network: Network, id: Str, signal: Signal) -> Text {
-  if network.cells.get(id)?.signal == signal { id } else { "{id} (as listed)" }
+  if broadcast(network, id) == signal { id } else { "{id} (as listed)" }
 }
 
 fn clash_lines(network: Network) -> List<Text> {
@@ -85,18 +92,17 @@ pub fn finding_lines(network: Network) -> List<Text> {
   var outdated = List<Text>(), one_way = List<Text>(), unknown = List<Text>()
   for link, listed in network.entries {
     start = "{link.from} lists {link.to}"
-    cell = network.cells.get(link.to) else {
+    real = broadcast(network, link.to) else {
       unknown.push("unknown: {start}, which is in no export")
       continue
     }
 
-    if listed != cell.signal {
-      outdated.push(
-        "outdated: {start} with {described(listed)}, but it has {described(cell.signal)}"
-      )
+    if listed != real {
+      outdated.push("outdated: {start} with {described(listed)}, but it has {described(real)}")
     }
 
-    if not network.entries.has(Link { from: link.to, to: link.from }) {
+    if network.cells.has(link.to)
+        and not network.entries.has(Link { from: link.to, to: link.from }) {
       one_way.push("one-way: {start}, but {link.to} doesn't list {link.from}")
     }
   }
@@ -141,6 +147,7 @@ fn has_fixed_list(network: Network, id: Str) -> Bool { network.cells.get(id)?.fi
 
 // A generated network is too small to run out of PCIs, so a clash stays only for these reasons.
 fn reason_to_keep_pci(network: Network, id: Str) -> Text {
+  if outside_signal(network, id) is not none { return "it's an outside cell" }
   if network.cells[id].fixed != :nothing { return "it's fixed" }
   for from in names.sorted() {
     if network.entries.has(Link { from, to: id }) and has_fixed_list(network, from) {
@@ -149,7 +156,7 @@ fn reason_to_keep_pci(network: Network, id: Str) -> Text {
   }
 
   for to in names.sorted() {
-    if network.entries.has(Link { from: id, to }) and not network.cells.has(to) {
+    if network.entries.has(Link { from: id, to }) and broadcast(network, to) is none {
       return "the unknown cell {to} may list it"
     }
   }
@@ -162,19 +169,20 @@ fn is_entry_wrong(network: Network, from: Str, to: Str) -> Bool {
     network.entries.has(Link { from, to }) or network.entries.has(Link { from: to, to: from })
   is_wanted
     and (network.entries.get(Link { from, to }) is none
-      or network.entries.get(Link { from, to }) != network.cells.get(to)?.signal)
+      or network.entries.get(Link { from, to }) != broadcast(network, to))
 }
 
 // Tries every combination of the repairs that are left in one list, and returns whether any of them
 // could have been made without a clash.
 pub fn can_repair_more(network: Network, from: Str) -> Bool {
   if has_fixed_list(network, from) { return false }
-  left = names.filter(to => network.cells.has(to) and is_entry_wrong(network, from, to))
+  left =
+    names.filter(to => broadcast(network, to) is not none and is_entry_wrong(network, from, to))
   for combination in 1..(1 << left.size) {
     var repaired = copy network
     for at, to in left {
       if (combination >> at) % 2 == 1 {
-        repaired.put_entry(Link { from, to }, network.cells[to].signal)
+        repaired.put_entry(Link { from, to }, broadcast(network, to) else panic("{to} is unknown"))
       }
     }
 
@@ -187,17 +195,18 @@ pub fn can_repair_more(network: Network, from: Str) -> Bool {
 fn reason_lines(network: Network) -> List<Text> {
   var pcis = List<Text>(), lists = List<Text>(), repairs = List<Text>()
   clashes = mix_ups(network)
-  for id in network.cells.keys().sorted() {
-    own = network.cells[id].signal
+  for id in names.sorted() {
+    own = broadcast(network, id) else continue
     if clashes.any(((_, a, b, signal)) => signal == own and (a == id or b == id)) {
       pcis.push("{id} keeps its PCI, because {reason_to_keep_pci(network, id)}")
     }
 
+    if not network.cells.has(id) { continue }
     for to in names.sorted() {
       if not is_entry_wrong(network, id, to) { continue }
       if has_fixed_list(network, id) {
         lists.push_unique("{id} keeps its neighbor list, because it's fixed")
-      } else if not network.cells.has(to) {
+      } else if broadcast(network, to) is none {
         lists.push_unique(
           "{id} keeps its unknown entries: add the missing exports, or use --remove-unknown"
         )

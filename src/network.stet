@@ -1,4 +1,5 @@
-// All the stations' cells and neighbor lists, joined into one view.
+// All the stations' cells and neighbor lists, and the site's plan, joined into one view.
+import ./plan { Plan }
 import ./radio { Signal }
 
 // A cell's name, which unlike its PCI is unique in the network.
@@ -18,10 +19,12 @@ pub type Network {
   pub readonly cells: Map<CellId, Cell> = Map(),
   // The signal that each entry gives. It may be outdated, or be for a cell that's in no export.
   pub readonly entries: Map<Link, Signal> = Map(),
+  pub readonly plan: Plan? = none,
   // An index of the entries, in both directions.
   adjacent: Map<CellId, Set<CellId>> = Map(),
 }
   claim every link, _ in @entries { @cells.has(link.from) and link.from != link.to }
+  claim every id, _ in @cells { not (@plan is some(plan) and plan.outside.has(id)) }
   claim every a: CellId, b: CellId {
     (@adjacent.get(a) is some(ids) and ids.has(b))
       == (@entries.has(Link { from: a, to: b }) or @entries.has(Link { from: b, to: a }))
@@ -29,12 +32,31 @@ pub type Network {
 
 pub fn Network.new() -> Network { Network {} }
 
-// Returns what the cell really broadcasts, or none if it's in no export.
+// Returns what the cell really broadcasts, or none if it's unknown: in no export, and not outside.
 pub fn Network.signal(self, id: CellId) -> Signal? {
-  // Other claims use this and the next three, so each is tied to the cells and entries here.
-  claim if @cells.get(id) is some(cell) { result == cell.signal } else { result is none }
+  // Other claims use this and the next five, so each is tied to the fields here.
+  claim if @cells.get(id) is some(cell) {
+    result == cell.signal
+  } else if @plan is some(plan) {
+    result == plan.outside.get(id)
+  } else {
+    result is none
+  }
 
-  @cells.get(id)?.signal
+  if @cells.get(id) is some(cell) { return cell.signal }
+  (try @plan).outside.get(id)
+}
+
+pub fn Network.is_outside(self, id: CellId) -> Bool {
+  claim result == (not @cells.has(id) and @signal(id) is not none)
+
+  @plan is some(plan) and plan.outside.has(id)
+}
+
+pub fn Network.is_known(self, id: CellId) -> Bool {
+  claim result == (@signal(id) is not none)
+
+  @cells.has(id) or @is_outside(id)
 }
 
 pub fn Network.is_list_fixed(self, id: CellId) -> Bool {
@@ -56,6 +78,10 @@ pub fn Network.are_neighbors(self, a: CellId, b: CellId) -> Bool {
   @lists(a, b) or @lists(b, a)
 }
 
+pub fn Network.known_signal(self, id: CellId) -> Signal {
+  @signal(id) else panic("the cell is unknown")
+}
+
 pub fn Network.neighbors(self, id: CellId) -> List<CellId> {
   claim every other: CellId { result.has(other) == @are_neighbors(id, other) }
 
@@ -71,11 +97,21 @@ pub fn Network.linked_cells(self) -> List<CellId> {
   @adjacent.keys()
 }
 
-pub fn Network.put_cell(edit self, id: CellId, cell: Cell) { @cells[id] = cell }
+pub fn Network.set_plan(edit self, take plan: Plan) {
+  require plan.outside.all((id, _) => not @cells.has(id))
+
+  @plan = plan
+}
+
+pub fn Network.put_cell(edit self, id: CellId, cell: Cell) {
+  require not @is_outside(id)
+
+  @cells[id] = cell
+}
 
 pub fn Network.put_entry(edit self, link: Link, signal: Signal) {
   require @cells.has(link.from) and link.from != link.to
-  claim identical(@cells, old @cells)
+  claim identical(@cells, old @cells) and identical(@plan, old @plan)
   claim @entries.get(link) == signal
   claim every other: Link {
     other == link or @entries.get(other) == (old @entries).get(other)
@@ -87,7 +123,7 @@ pub fn Network.put_entry(edit self, link: Link, signal: Signal) {
 }
 
 pub fn Network.remove_entry(edit self, link: Link) {
-  claim identical(@cells, old @cells)
+  claim identical(@cells, old @cells) and identical(@plan, old @plan)
   claim not @entries.has(link)
   claim every other: Link {
     other == link or @entries.get(other) == (old @entries).get(other)

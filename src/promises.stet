@@ -49,9 +49,9 @@ pub spec fn leaves_fixed_cells(before: Network, after: Network) -> Bool {
     }
 }
 
-// No cell is added, removed, or moved to another station or frequency.
+// No cell is added, removed, or moved to another station or frequency, and the plan stays as it is.
 pub spec fn changes_only_pcis(before: Network, after: Network) -> Bool {
-  every id: CellId {
+  identical(after.plan, before.plan) and every id: CellId {
     if before.cells.get(id) is some(was) {
       after.cells.get(id) is some(now)
         and now.station == was.station
@@ -64,10 +64,10 @@ pub spec fn changes_only_pcis(before: Network, after: Network) -> Bool {
   }
 }
 
-// An entry for an exported cell is either left alone or made right.
+// An entry for an exported or outside cell is either left alone or made right.
 pub spec fn keeps_every_way(before: Network, after: Network) -> Bool {
   every link: Link {
-    if before.cells.has(link.to) {
+    if before.is_known(link.to) {
       after.entries.get(link) == before.entries.get(link)
         or after.entries.get(link) == after.signal(link.to)
     }
@@ -81,10 +81,10 @@ pub spec fn adds_no_neighbors(before: Network, after: Network) -> Bool {
   }
 }
 
-// An entry for a cell that's in no export is either left alone or removed.
+// An entry for an unknown cell is either left alone or removed.
 pub spec fn rewrites_no_unknown_entry(before: Network, after: Network) -> Bool {
   every link: Link {
-    if after.entries.has(link) and not before.cells.has(link.to) {
+    if after.entries.has(link) and not before.is_known(link.to) {
       after.entries.get(link) == before.entries.get(link)
     }
   }
@@ -105,13 +105,13 @@ pub spec fn renumbers_out_of_clashes(before: Network, after: Network) -> Bool {
 // The unknown cell probably has an entry that leads back, which no change could update.
 pub spec fn renumbers_none_that_list_unknown(before: Network, after: Network) -> Bool {
   every link: Link {
-    if after.entries.has(link) and not after.cells.has(link.to) {
+    if after.entries.has(link) and not after.is_known(link.to) {
       after.signal(link.from) == before.signal(link.from)
     }
   }
 }
 
-// The entry for an exported neighbor is outdated or missing.
+// The entry for an exported or outside neighbor is outdated or missing.
 pub spec fn needs_repair(network: Network, link: Link) -> Bool {
   is_outdated(network, link) or is_one_way(network, Link { from: link.to, to: link.from })
 }
@@ -159,8 +159,7 @@ pub spec fn can_repair_together(network: Network, links: [Link]) -> Bool {
   }
 }
 
-// An entry for a cell that's in no export goes exactly if that was asked for, and its list may
-// change.
+// An entry for an unknown cell goes exactly if that was asked for, and its list may change.
 pub spec fn removes_unknown_on_request(before: Network, after: Network, is_asked: Bool) -> Bool {
   every link: Link {
     if is_unknown(before, link) {
@@ -172,11 +171,11 @@ pub spec fn removes_unknown_on_request(before: Network, after: Network, is_asked
 // A cart can go this way: the entry gives what the next cell broadcasts, and neither the cell that
 // it leaves nor another of that one's neighbors could be taken for it.
 pub spec fn can_hand_over(network: Network, link: Link) -> Bool {
-  network.cells.get(link.to) is some(next)
-    and network.entries.get(link) == next.signal
-    and network.signal(link.from) != next.signal
+  network.signal(link.to) is some(next)
+    and network.entries.get(link) == next
+    and network.signal(link.from) != next
     and every other: CellId {
-      other == link.to or not clashes.knows_by(network, link.from, other, next.signal)
+      other == link.to or not clashes.knows_by(network, link.from, other, next)
     }
 }
 

@@ -34,6 +34,15 @@ pub fn propose(before: Network, remove_unknown: Bool = false) -> Proposal {
     }
   }
 
+  // An outside cell is never changed, and no entry for one is removed.
+  claim every change in result.changes {
+    match change {
+      :pci(id, _, _) => not before.is_outside(id)
+      :entry(link, _, now) =>
+        not before.is_outside(link.from) and not (before.is_outside(link.to) and now is none)
+    }
+  }
+
   // No cart loses a way that worked, no entry goes unasked, and a sound network is left alone.
   claim every link: Link {
     if can_hand_over(before, link) { can_hand_over(result.after, link) }

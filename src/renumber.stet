@@ -8,6 +8,7 @@ import ./radio { Signal }
 
 // Why a cell has to keep its PCI.
 pub type Obstacle =
+  | outside
   | fixed
   | listed_by_fixed(CellId)  // That cell's entry couldn't follow.
   | lists_unknown(CellId)    // That cell probably has an entry too, which can't be seen.
@@ -15,12 +16,14 @@ pub type Obstacle =
 pub fn obstacle(network: Network, id: CellId) -> Obstacle? {
   claim (result is none) == may_renumber(network, id)
   claim match result {
+    some(:outside) => network.is_outside(id)
     some(:fixed) => network.cells[id].fixed != :nothing
     some(:listed_by_fixed(other)) => network.lists(other, id) and network.is_list_fixed(other)
-    some(:lists_unknown(other)) => network.lists(id, other) and not network.cells.has(other)
+    some(:lists_unknown(other)) => network.lists(id, other) and not network.is_known(other)
     none => true
   }
 
+  if network.is_outside(id) { return :outside }
   if network.cells[id].fixed != :nothing { return :fixed }
   neighbors = network.neighbors(id).sorted()
   if neighbors.first_where(other => network.is_list_fixed(other) and network.lists(other, id))
@@ -28,13 +31,13 @@ pub fn obstacle(network: Network, id: CellId) -> Obstacle? {
     return :listed_by_fixed(other)
   }
 
-  :lists_unknown(try neighbors.first_where(other => not network.cells.has(other)))
+  :lists_unknown(try neighbors.first_where(other => not network.is_known(other)))
 }
 
 spec fn may_renumber(network: Network, id: CellId) -> Bool {
   network.cells.get(id)?.fixed == :nothing and every other: CellId {
     not (network.lists(other, id) and network.is_list_fixed(other))
-      and not (network.lists(id, other) and not network.cells.has(other))
+      and not (network.lists(id, other) and not network.is_known(other))
   }
 }
 
@@ -88,13 +91,17 @@ pub spec fn can_resolve(network: Network, id: CellId) -> Bool {
     }
 }
 
-// How many cells broadcast each signal. A cell that's in no export counts once for each signal that
-// the entries give for it.
+// How many cells broadcast each signal. An unknown cell counts once for each signal that the
+// entries give for it.
 pub type Usage = Map<Signal, Int>
 
 pub fn count_usage(network: Network) -> Usage {
   var usage = Map<Signal, Int>()
   for _, cell in network.cells { usage.increment(cell.signal) }
+  if network.plan is some(plan) {
+    for _, signal in plan.outside { usage.increment(signal) }
+  }
+
   unknown = audit.unknown_entries(network).map(link => (link.to, network.entries[link]))
   for (_, signal) in Set.of(unknown) { usage.increment(signal) }
   usage
@@ -141,6 +148,7 @@ fn set_signal(edit network: Network, id: CellId, signal: Signal) {
 
 spec fn is_renumbered(before: Network, after: Network, id: CellId, signal: Signal) -> Bool {
   before.cells.get(id) is some(cell)
+    and identical(after.plan, before.plan)
     and after.cells.get(id) == Cell { ..cell, signal }
     and (every other: CellId {
       other == id or after.cells.get(other) == before.cells.get(other)

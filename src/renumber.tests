@@ -28,8 +28,14 @@ test "a cell counts once for a PCI, however many entries give it" {
     == Map.of_pairs([(nr(0), 2), (nr(1), 2), (nr(7), 1)])
 }
 
+test "an outside cell counts once, with its real PCI, even if nobody lists it" {
+  expect count_usage(sketch("a=0 b=0 m=1^ far=2^ a>m b>m=9"))
+    == Map.of_pairs([(nr(0), 2), (nr(1), 1), (nr(2), 1)])
+}
+
 test "each obstacle stops a renumbering" {
   (text, expected) = each(
+    ("a=0^ b=0 b>a", Obstacle.outside),
     ("a=0! b=0 a-b", Obstacle.fixed),
     ("a=0* b=0 a-b", Obstacle.fixed),
     ("a=0 b=0! a-b", Obstacle.listed_by_fixed("b")),

@@ -1,7 +1,7 @@
 import ./audit { audit }
 import ./model
 import ./network { Cell }
-import ./sketch { DrawnHub, DrawnNetwork, nr, sketch }
+import ./sketch { DrawnHub, DrawnNetwork, DrawnPlan, nr, sketch }
 
 test "a clash that comes from a stale entry needs no new PCI" {
   expect repair(sketch("a=1 b=2 c=3 a-b a>c=2")) == sketch("a=1 b=2 c=3 a-b a-c")
@@ -41,6 +41,16 @@ test "cells next to an unknown cell move only if it's removed" {
   network = sketch("a=0 b=0 a-b a>gone=7 b>gone=7")
   expect repair(network) == network
   expect repair(network, remove_unknown: true) == sketch("a=1 b=0 a-b")
+}
+
+test "an entry for an outside cell is repaired, never removed, and stops no move" {
+  expect repair(sketch("a=1 m=1^ a>m=7"), remove_unknown: each(false, true))
+    == sketch("a=0 m=1^ a>m")
+}
+
+test "an entry for an outside cell stays outdated if the right one would clash" {
+  network = sketch(each("a=1* m=1^ a>m=7", "a=0 m=1^ n=1^ a>m=7 a>n"))
+  expect repair(network) == network
 }
 
 test "a cell with no free PCI gets the one that a later cell gives up" {
@@ -116,6 +126,20 @@ test "the same holds in a list whose repairs depend on one another" (
   after = repair(before, remove_unknown)
   expect_just_the_safe_repairs(before, after)
   expect model.mix_ups(before).has_all(model.mix_ups(after))
+}
+
+test "the same holds with a plan, and nothing more is left to repair" (
+  drawn: DrawnNetwork,
+  hub: DrawnHub,
+  plan: DrawnPlan,
+  remove_unknown: Bool,
+) {
+  for before in [drawn.build(plan), hub.build(plan)] {
+    after = repair(before, remove_unknown)
+    expect_just_the_safe_repairs(before, after)
+    expect model.mix_ups(before).has_all(model.mix_ups(after))
+    expect repair(after, remove_unknown) == after
+  }
 }
 
 test "an entry that's put right has no say in which cells move, or where" (drawn: DrawnHub) {

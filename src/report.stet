@@ -103,6 +103,7 @@ spec fn explains(line: Str, network: Network, link: Link) -> Bool {
 
 fn kept_pci_line(network: Network, id: CellId) -> Text {
   reason = match renumber.obstacle(network, id) {
+    some(:outside) => "it's an outside cell"
     some(:fixed) => "it's fixed"
     some(:listed_by_fixed(other)) => "the fixed cell {other} lists it"
     some(:lists_unknown(other)) => "the unknown cell {other} may list it"
@@ -265,7 +266,7 @@ fn names_sharing(network: Network, ids: [CellId], signal: Signal) -> Text {
 
 fn outdated_line(network: Network, link: Link) -> Text {
   listed = network.entries[link]
-  broadcast = network.cells[link.to].signal
+  broadcast = network.known_signal(link.to)
   "outdated: {link.from} lists {link.to} with {listed}, but it has {broadcast}"
 }
 

@@ -1,7 +1,7 @@
 import ./model
 import ./network { Cell }
 import ./proposal { propose }
-import ./sketch { DrawnNetwork, nr, sketch }
+import ./sketch { DrawnNetwork, DrawnPlan, nr, sketch }
 
 test "each kind of finding has its line" {
   network = sketch("d=4 c=2 b=2 a=1 a>d=2 d>a a-c a-b b>c c>gone=7")
@@ -63,8 +63,8 @@ test "running out of PCIs is explained" {
     .contains("a keeps its PCI, because every other one is taken nearby")
 }
 
-test "both reports are the model's" (drawn: DrawnNetwork, remove_unknown: Bool) {
-  network = drawn.build()
+test "both reports are the model's" (drawn: DrawnNetwork, plan: DrawnPlan, remove_unknown: Bool) {
+  network = each(drawn.build(), drawn.build(plan))
   proposal = propose(network, remove_unknown)
   expect of_audit(network, audit.audit(network)) == model.audit_report(network)
   expect of_proposal(proposal) == model.proposal_report(network, proposal.after)

@@ -1,24 +1,29 @@
 // Builds networks for the other tests.
 import ./network { Cell, CellId, Fixed, Link, Network }
+import ./plan { Plan }
 import ./radio { Signal }
 
 pub fn nr(pci: Int) -> Signal { Signal { radio: :nr, arfcn: 1, pci } }
 
 // Reads a sketch such as "a=1! b=2 a-b a>c=3", whose cells are all on one frequency.
 //   a=1    cell a has PCI 1. With ! it's fixed, and with * only its PCI is.
+//   m=1^   m is an outside cell with PCI 1.
 //   a-b    a and b list each other.
 //   a>b    a lists b.
 //   a>b=3  a lists b with PCI 3.
 pub fn sketch(text: Str) -> Network {
-  var network = Network.new()
+  var network = Network.new(), plan = Plan.new()
   for word in text.words() {
     (subject, value) = word.cut('=')
-    given = value.map(pci => nr(pci.trim_chars(ascii_set("!*")).to_int() else panic("a bad PCI")))
+    given = value.map(pci => nr(pci.trim_chars(ascii_set("!*^")).to_int() else panic("a bad PCI")))
     if subject.cut('-') is (a, some(b)) {
       network.put_entry(Link { from: a, to: b }, network.cells[b].signal)
       network.put_entry(Link { from: b, to: a }, network.cells[a].signal)
     } else if subject.cut('>') is (from, some(to)) {
-      network.put_entry(Link { from, to }, given else network.cells[to].signal)
+      network.put_entry(Link { from, to }, given else network.known_signal(to))
+    } else if word.has('^') {
+      plan.outside[subject] = given else panic("no PCI")
+      network.set_plan(plan)
     } else {
       fixed: Fixed = if word.has('!') {
         :everything
@@ -60,8 +65,21 @@ fn DrawnSignal.signal(self) -> Signal {
   }
 }
 
-pub fn DrawnNetwork.build(self) -> Network {
+// Either of the last two names may be an outside cell.
+pub data DrawnPlan { outside: [DrawnSignal?; 2] }
+
+pub fn DrawnPlan.build(self) -> Plan {
+  var plan = Plan.new()
+  for at, drawn in @outside {
+    if drawn?.signal() is some(signal) { plan.outside[names[5 + at]] = signal }
+  }
+
+  plan
+}
+
+pub fn DrawnNetwork.build(self, plan: DrawnPlan? = none) -> Network {
   var network = Network.new()
+  if plan is some(drawn) { network.set_plan(drawn.build()) }
   for number, (drawn, fixed, station) in @cells {
     network.put_cell(names[number], Cell {
       station: station.name,
@@ -85,8 +103,9 @@ pub type HubPci = Int where 0 <= it <= 5
 pub type DrawnEntry = missing | right | gives(HubPci) | gives_pci_of(CellNumber)
 pub data DrawnHub { cells: [(HubPci, Fixed?); 5], entries: [DrawnEntry; 4], unknown: HubPci? }
 
-pub fn DrawnHub.build(self) -> Network {
+pub fn DrawnHub.build(self, plan: DrawnPlan? = none) -> Network {
   var network = Network.new()
+  if plan is some(drawn) { network.set_plan(drawn.build()) }
   for number, (pci, fixed) in @cells {
     network.put_cell(names[number], Cell {
       station: "hall",
