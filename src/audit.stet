@@ -6,22 +6,29 @@ import ./radio { Signal }
 pub data Findings {
   collisions: Set<Collision>,
   confusions: List<Confusion>,
-  outdated: List<Link>,  // The entry doesn't give what its cell broadcasts.
-  one_way: List<Link>,   // The entry's cell has no entry that leads back.
-  unknown: List<Link>,   // The entry's cell is in no export, and isn't outside.
+  outdated: List<Link>,    // The entry doesn't give what its cell broadcasts.
+  one_way: List<Link>,     // The entry's cell has no entry that leads back.
+  unknown: List<Link>,     // The entry's cell is in no export, and isn't outside.
+  off_plan: List<CellId>,  // The plan doesn't allow the cell's PCI.
 }
 
 pub fn Findings.count(self) -> Int {
-  @collisions.size + @confusions.size + @outdated.size + @one_way.size + @unknown.size
+  @collisions.size
+    + @confusions.size
+    + @outdated.size
+    + @one_way.size
+    + @unknown.size
+    + @off_plan.size
 }
 
-// The findings are every case of each of the five kinds, and nothing else.
+// The findings are every case of each of the six kinds, and nothing else.
 pub spec fn are_the_findings(network: Network, findings: Findings) -> Bool {
   clashes.are_the_collisions(network, findings.collisions)
     and clashes.are_the_confusions(network, findings.confusions)
     and (every link: Link { findings.outdated.has(link) == is_outdated(network, link) })
     and (every link: Link { findings.one_way.has(link) == is_one_way(network, link) })
-    and every link: Link { findings.unknown.has(link) == is_unknown(network, link) }
+    and (every link: Link { findings.unknown.has(link) == is_unknown(network, link) })
+    and every id: CellId { findings.off_plan.has(id) == is_off_plan(network, id) }
 }
 
 pub spec fn is_outdated(network: Network, link: Link) -> Bool {
@@ -40,9 +47,16 @@ pub spec fn is_unknown(network: Network, link: Link) -> Bool {
   network.entries.has(link) and not network.is_known(link.to)
 }
 
-// What a cart needs, said without the five kinds: each entry leads to a cell that broadcasts what
+pub spec fn is_off_plan(network: Network, id: CellId) -> Bool {
+  network.cells.get(id) is some(cell)
+    and network.plan is some(plan)
+    and plan.has_pool(cell.signal.frequency())
+    and not plan.is_pooled(cell.signal)
+}
+
+// What a cart needs, said without the six kinds: each entry leads to a cell that broadcasts what
 // it says and, unless it's outside, lists the way back, and that's like neither the cell that it's
-// in nor another there.
+// in nor another there. The plan also allows every cell's PCI.
 pub spec fn is_sound(network: Network) -> Bool {
   (every link, listed in network.entries {
     network.signal(link.to) == listed
@@ -50,6 +64,7 @@ pub spec fn is_sound(network: Network) -> Bool {
       and (network.is_outside(link.to)
         or network.entries.has(Link { from: link.to, to: link.from }))
   })
+    and (every _, cell in network.cells { network.allows(cell.signal) })
     and every cell: CellId, a: CellId, b: CellId {
       if a != b and network.entries.get(Link { from: cell, to: a }) is some(listed) {
         network.entries.get(Link { from: cell, to: b }) != listed
@@ -84,6 +99,7 @@ pub fn audit(network: Network) -> Findings {
     outdated: outdated_entries(network),
     one_way: one_way_links(network),
     unknown: unknown_entries(network),
+    off_plan: off_plan_cells(network),
   }
 }
 
@@ -109,6 +125,12 @@ pub fn unknown_entries(network: Network) -> List<Link> {
   network.entries.filter((link, _) => not network.is_known(link.to)).keys()
 }
 
+pub fn off_plan_cells(network: Network) -> List<CellId> {
+  claim every id: CellId { result.has(id) == is_off_plan(network, id) }
+
+  network.cells.filter((_, cell) => not network.allows(cell.signal)).keys()
+}
+
 proof fn no_finding_means_sound(network: Network, findings: Findings) {
   require are_the_findings(network, findings) and findings.count() == 0
   claim is_sound(network)
@@ -119,6 +141,7 @@ proof fn no_finding_means_sound(network: Network, findings: Findings) {
       and not is_unknown(network, link)
   }
 
+  prove every id: CellId { not is_off_plan(network, id) }
   prove every link, listed in network.entries {
     not collides(network, link.from, link.to, listed)
   } by {
@@ -159,6 +182,7 @@ proof fn sound_means_no_finding(network: Network, findings: Findings) {
   if findings.outdated.first() is some(link) { prove is_outdated(network, link) }
   if findings.one_way.first() is some(link) { prove is_one_way(network, link) }
   if findings.unknown.first() is some(link) { prove is_unknown(network, link) }
+  if findings.off_plan.first() is some(id) { prove is_off_plan(network, id) }
 }
 
 pub proof fn sound_lists_say_everything(network: Network) {

@@ -1,4 +1,5 @@
 import ./model
+import ./network { Cell }
 import ./radio { Signal }
 import ./sketch { DrawnNetwork, nr, sketch }
 
@@ -35,6 +36,20 @@ test "an entry for an outside cell is neither unknown nor one-way, but can be ou
 
 test "two cells don't clash just because both list an outside cell" {
   expect audit(sketch("a=1 b=1 m=2^ a>m b>m")).count() == 0
+}
+
+test "pools include both ends, add up and may overlap" {
+  pci = each(0..10)
+  findings = audit(sketch("a={pci} 7..7 2..4 3..5"))
+  expect findings.count() == findings.off_plan.size
+  expect findings.off_plan.has("a") == [0, 1, 6, 8, 9].has(pci)
+}
+
+test "pools apply only to exported cells on their own frequency" {
+  var network = sketch("a=1007 m=1^ a>m a>gone=2 1007..1007")
+  signal = each(Signal { ..nr(3), arfcn: 2 }, Signal { ..nr(3), radio: :lte })
+  network.put_cell("b", Cell { station: "hall", signal })
+  expect audit(network).off_plan.is_empty()
 }
 
 test "the clashes are the model's" (drawn: DrawnNetwork) {

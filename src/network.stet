@@ -82,6 +82,12 @@ pub fn Network.known_signal(self, id: CellId) -> Signal {
   @signal(id) else panic("the cell is unknown")
 }
 
+// Whether one of our own cells may have this signal.
+pub fn Network.allows(self, signal: Signal) -> Bool {
+  plan = @plan else return true
+  plan.is_pooled(signal) or not plan.has_pool(signal.frequency())
+}
+
 pub fn Network.neighbors(self, id: CellId) -> List<CellId> {
   claim every other: CellId { result.has(other) == @are_neighbors(id, other) }
 

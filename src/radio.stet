@@ -11,6 +11,10 @@ pub table Radio | title: Str | max_pci: Int | max_arfcn: Int {
 pub data Signal { radio: Radio, arfcn: Int, pci: Int }
   where 0 <= arfcn <= radio.max_arfcn and 0 <= pci <= radio.max_pci
 
+pub data Frequency { radio: Radio, arfcn: Int }
+
+pub fn Signal.frequency(self) -> Frequency { Frequency { radio: @radio, arfcn: @arfcn } }
+
 pub Signal is Shown {
   fn text(self) -> Text { "PCI {@pci} on {@radio.title} {@arfcn}" }
 }

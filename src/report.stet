@@ -190,11 +190,16 @@ pub fn finding_lines(network: Network, findings: Findings) -> List<Text> {
     any line in result { tells_of(line, "unknown", link) }
   }
 
+  claim every id in findings.off_plan {
+    any line in result { line.starts_with("off-plan: " + id + " has ") }
+  }
+
   findings.collisions.map(found => collision_line(network, found)).sorted()
     + findings.confusions.map(found => confusion_line(network, found)).sorted()
     + findings.outdated.map(link => outdated_line(network, link)).sorted()
     + findings.one_way.map(one_way_line).sorted()
     + findings.unknown.map(unknown_line).sorted()
+    + findings.off_plan.map(id => off_plan_line(network, id)).sorted()
 }
 
 // The spec's first promise, as far as the line that the user reads.
@@ -276,6 +281,10 @@ fn one_way_line(link: Link) -> Text {
 
 fn unknown_line(link: Link) -> Text {
   "unknown: {link.from} lists {link.to}, which is in no export"
+}
+
+fn off_plan_line(network: Network, id: CellId) -> Text {
+  "off-plan: {id} has {network.cells[id].signal}, which is in no pool"
 }
 
 fn section(heading: Str, lines: [Text]) -> Text {

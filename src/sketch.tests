@@ -5,22 +5,28 @@ import ./radio { Signal }
 
 pub fn nr(pci: Int) -> Signal { Signal { radio: :nr, arfcn: 1, pci } }
 
+fn parse_pci(text: Str) -> Int { text.to_int() else panic("a bad PCI") }
+
 // Reads a sketch such as "a=1! b=2 a-b a>c=3", whose cells are all on one frequency.
 //   a=1    cell a has PCI 1. With ! it's fixed, and with * only its PCI is.
 //   m=1^   m is an outside cell with PCI 1.
 //   a-b    a and b list each other.
 //   a>b    a lists b.
 //   a>b=3  a lists b with PCI 3.
+//   4..7   the plan has a pool of the PCIs from 4 to 7.
 pub fn sketch(text: Str) -> Network {
   var network = Network.new(), plan = Plan.new()
   for word in text.words() {
     (subject, value) = word.cut('=')
-    given = value.map(pci => nr(pci.trim_chars(ascii_set("!*^")).to_int() else panic("a bad PCI")))
+    given = value.map(pci => nr(parse_pci(pci.trim_chars(ascii_set("!*^")))))
     if subject.cut('-') is (a, some(b)) {
       network.put_entry(Link { from: a, to: b }, network.cells[b].signal)
       network.put_entry(Link { from: b, to: a }, network.cells[a].signal)
     } else if subject.cut('>') is (from, some(to)) {
       network.put_entry(Link { from, to }, given else network.known_signal(to))
+    } else if word.cut_text("..") is (from, some(to)) {
+      plan.add_pool(nr(0).frequency(), parse_pci(from), parse_pci(to))
+      network.set_plan(plan)
     } else if word.has('^') {
       plan.outside[subject] = given else panic("no PCI")
       network.set_plan(plan)
