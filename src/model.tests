@@ -1,6 +1,6 @@
 // A slow, plain audit and report, which read only the cells, the entries and the plan. Keep them
 // apart from the code that they check, or one slip would change both.
-import ./network { Link, Network }
+import ./network { Cell, Link, Network }
 import ./radio { Signal }
 import ./sketch { names }
 
@@ -8,6 +8,13 @@ fn outside_signal(network: Network, id: Str) -> Signal? { (try network.plan).out
 
 fn broadcast(network: Network, id: Str) -> Signal? {
   outside_signal(network, id) else network.cells.get(id)?.signal
+}
+
+pub fn is_off_plan(network: Network, id: Str) -> Bool {
+  network.cells.get(id) is some(cell)
+    and network.plan is some(plan)
+    and plan.has_pool(cell.signal.frequency())
+    and not plan.is_pooled(cell.signal)
 }
 
 fn signals_of_neighbor(network: Network, cell: Str, other: Str) -> List<Signal> {
@@ -44,6 +51,25 @@ pub fn mix_ups(network: Network) -> Set<(Text, Text, Text, Signal)> {
   }
 
   found
+}
+
+pub fn is_mixed_up(network: Network, id: Str) -> Bool {
+  mix_ups(network)
+    .any(((_, a, b, signal)) => signal == broadcast(network, id) and (a == id or b == id))
+}
+
+// Tries each of the first 20 PCIs, which include every generated pool, and returns those that would
+// leave the cell on the plan and in no clash.
+pub fn open_signals(network: Network, id: Str) -> List<Signal> {
+  List.filled_by(20, pci => Signal { ..network.cells[id].signal, pci }).filter(signal => {
+    var moved = copy network
+    moved.put_cell(id, Cell { ..network.cells[id], signal })
+    for link, _ in network.entries {
+      if link.to == id { moved.put_entry(link, signal) }
+    }
+
+    not is_off_plan(moved, id) and not is_mixed_up(moved, id)
+  })
 }
 
 // Whether an entry that was added or updated can be taken for its own cell or another neighbor.
@@ -107,7 +133,10 @@ pub fn finding_lines(network: Network) -> List<Text> {
     }
   }
 
-  clash_lines(network) + outdated.sorted() + one_way.sorted() + unknown.sorted()
+  off_plan = names
+    .filter(id => is_off_plan(network, id))
+    .map(id => "off-plan: {id} has {described(network.cells[id].signal)}, which is in no pool")
+  clash_lines(network) + outdated.sorted() + one_way.sorted() + unknown.sorted() + off_plan.sorted()
 }
 
 fn section(title: Str, lines: [Text], one: Str, many: Str) -> Text {
@@ -145,7 +174,7 @@ fn change_lines(before: Network, after: Network) -> List<Text> {
 
 fn has_fixed_list(network: Network, id: Str) -> Bool { network.cells.get(id)?.fixed == :everything }
 
-// A generated network is too small to run out of PCIs, so a clash stays only for these reasons.
+// A generated network runs out of PCIs only in a pool, so a cell stays only for these reasons.
 fn reason_to_keep_pci(network: Network, id: Str) -> Text {
   if outside_signal(network, id) is not none { return "it's an outside cell" }
   if network.cells[id].fixed != :nothing { return "it's fixed" }
@@ -161,7 +190,8 @@ fn reason_to_keep_pci(network: Network, id: Str) -> Text {
     }
   }
 
-  panic("{id} is left in a clash for no reason")
+  if open_signals(network, id).is_empty() { return "its pools have no free one" }
+  panic("{id} keeps its PCI for no reason")
 }
 
 fn is_entry_wrong(network: Network, from: Str, to: Str) -> Bool {
@@ -194,10 +224,8 @@ pub fn can_repair_more(network: Network, from: Str) -> Bool {
 
 fn reason_lines(network: Network) -> List<Text> {
   var pcis = List<Text>(), lists = List<Text>(), repairs = List<Text>()
-  clashes = mix_ups(network)
   for id in names.sorted() {
-    own = broadcast(network, id) else continue
-    if clashes.any(((_, a, b, signal)) => signal == own and (a == id or b == id)) {
+    if is_mixed_up(network, id) or is_off_plan(network, id) {
       pcis.push("{id} keeps its PCI, because {reason_to_keep_pci(network, id)}")
     }
 

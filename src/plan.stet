@@ -31,7 +31,6 @@ pub fn Plan.add_pool(edit self, frequency: Frequency, from: Int, to: Int) {
         or (signal.frequency() == frequency and from <= signal.pci <= to))
   }
 
-  var pcis = @pooled.get(frequency) else List.filled(frequency.radio.max_pci + 1, false)
+  edit pcis = @pooled.get_or_insert(frequency, List.filled(frequency.radio.max_pci + 1, false))
   for pci in from..to + 1 { pcis[pci] = true }
-  @pooled[frequency] = pcis
 }

@@ -1,5 +1,5 @@
 // What any repair promises about the network before and after it. Only claims use this.
-import ./audit { is_one_way, is_outdated, is_sound, is_unknown }
+import ./audit { is_off_plan, is_one_way, is_outdated, is_sound, is_unknown }
 import ./clashes { collides, confuses, is_in_clash }
 import ./network { CellId, Link, Network }
 import ./radio { Signal }
@@ -13,8 +13,9 @@ pub spec fn is_safe_change(before: Network, after: Network) -> Bool {
     and keeps_every_way(before, after)
     and adds_no_neighbors(before, after)
     and rewrites_no_unknown_entry(before, after)
-    and renumbers_only_in_clashes(before, after)
+    and renumbers_only_with_cause(before, after)
     and renumbers_out_of_clashes(before, after)
+    and renumbers_within_the_plan(before, after)
     and renumbers_none_that_list_unknown(before, after)
 }
 
@@ -90,15 +91,21 @@ pub spec fn rewrites_no_unknown_entry(before: Network, after: Network) -> Bool {
   }
 }
 
-pub spec fn renumbers_only_in_clashes(before: Network, after: Network) -> Bool {
+pub spec fn renumbers_only_with_cause(before: Network, after: Network) -> Bool {
   every id: CellId {
-    if after.signal(id) != before.signal(id) { is_in_clash(before, id) }
+    if after.signal(id) != before.signal(id) { is_in_clash(before, id) or is_off_plan(before, id) }
   }
 }
 
 pub spec fn renumbers_out_of_clashes(before: Network, after: Network) -> Bool {
   every id: CellId {
     if after.signal(id) != before.signal(id) { not is_in_clash(after, id) }
+  }
+}
+
+pub spec fn renumbers_within_the_plan(before: Network, after: Network) -> Bool {
+  every id: CellId {
+    if after.signal(id) != before.signal(id) { not is_off_plan(after, id) }
   }
 }
 
@@ -202,7 +209,7 @@ pub proof fn safe_changes_leave_sound_networks(before: Network, after: Network) 
   claim every link: Link { after.entries.get(link) == before.entries.get(link) }
 
   audit.sound_lists_say_everything(before)
-  prove every id: CellId { not is_in_clash(before, id) }
+  prove every id: CellId { not is_in_clash(before, id) and not is_off_plan(before, id) }
   prove every id: CellId { after.signal(id) == before.signal(id) }
 }
 

@@ -1,5 +1,5 @@
-// Gives one clashing cell a new PCI.
-import ./audit
+// Gives one clashing or off-plan cell a new PCI.
+import ./audit { is_off_plan }
 import ./clashes { is_in_clash, knows_by }
 import ./lists
 import ./network { Cell, CellId, Link, Network }
@@ -79,15 +79,16 @@ spec fn is_free(network: Network, id: CellId, signal: Signal) -> Bool {
   }
 }
 
-// The cell is in a clash, it may move, and there's a PCI on its frequency that would end the clash.
+// The cell is in a clash or off-plan, it may move, and its frequency has a free, allowed PCI.
 pub spec fn can_resolve(network: Network, id: CellId) -> Bool {
-  is_in_clash(network, id)
+  (is_in_clash(network, id) or is_off_plan(network, id))
     and may_renumber(network, id)
     and network.signal(id) is some(current)
     and any signal: Signal {
       signal.radio == current.radio
         and signal.arfcn == current.arfcn
         and is_free(network, id, signal)
+        and network.allows(signal)
     }
 }
 
@@ -108,15 +109,27 @@ pub fn count_usage(network: Network) -> Usage {
 }
 
 // Prefers the least used PCI, since in an open hall a cart may hear cells that no list connects.
-fn choose_signal(current: Signal, taken: Set<Signal>, usage: Usage) -> Signal? {
+fn choose_signal(network: Network, id: CellId, taken: Set<Signal>, usage: Usage) -> Signal? {
+  spec own = network.signal(id)?.frequency()
   claim if result is some(signal) {
-    not taken.has(signal) and signal.radio == current.radio and signal.arfcn == current.arfcn
+    not taken.has(signal) and signal.frequency() == own and network.allows(signal)
   }
 
   claim if result is none {
     every signal: Signal {
-      if signal.radio == current.radio and signal.arfcn == current.arfcn { taken.has(signal) }
+      if signal.frequency() == own and network.allows(signal) { taken.has(signal) }
     }
+  }
+
+  allowed_signals(network, network.cells[id].signal)
+    .filter(signal => not taken.has(signal))
+    .min_by(signal => usage.get(signal) else 0)
+}
+
+// Returns the signals that a cell may have in place of this one, lowest first.
+fn allowed_signals(network: Network, current: Signal) -> List<Signal> {
+  claim every signal: Signal {
+    result.has(signal) == (signal.frequency() == current.frequency() and network.allows(signal))
   }
 
   signals = List.filled_by(current.radio.max_pci + 1, pci => Signal { ..current, pci })
@@ -126,7 +139,7 @@ fn choose_signal(current: Signal, taken: Set<Signal>, usage: Usage) -> Signal? {
     }
   }
 
-  signals.filter(signal => not taken.has(signal)).min_by(signal => usage.get(signal) else 0)
+  signals.filter(signal => network.allows(signal))
 }
 
 fn set_signal(edit network: Network, id: CellId, signal: Signal) {
@@ -162,7 +175,7 @@ spec fn is_renumbered(before: Network, after: Network, id: CellId, signal: Signa
     }
 }
 
-// Returns false, with nothing changed, if the cell is in no clash or can't be given another PCI.
+// Returns false, with nothing changed, if the cell needs no other PCI or can't be given one.
 pub fn renumber(edit network: Network, edit usage: Usage, id: CellId) -> Bool {
   claim result == can_resolve(old network, id)
   claim result or identical(network, old network)
@@ -173,9 +186,9 @@ pub fn renumber(edit network: Network, edit usage: Usage, id: CellId) -> Bool {
   if obstacle(network, id) is not none { return false }
   current = network.cells[id].signal
   taken = taken_signals(network, id)
-  if not taken.has(current) { return false }
+  if not taken.has(current) and network.allows(current) { return false }
   proof clash_means_taken(network, id, current)
-  signal = choose_signal(current, taken, usage) else return false
+  signal = choose_signal(network, id, taken, usage) else return false
   set_signal(edit network, id, signal)
   proof free_signal_is_safe(old network, network, id, signal)
   usage[current] -= 1
@@ -189,7 +202,8 @@ proof fn clash_means_taken(network: Network, id: CellId, signal: Signal) {
 }
 
 proof fn free_signal_is_safe(before: Network, after: Network, id: CellId, signal: Signal) {
-  require may_renumber(before, id) and is_in_clash(before, id) and is_free(before, id, signal)
+  require may_renumber(before, id) and (is_in_clash(before, id) or is_off_plan(before, id))
+  require is_free(before, id, signal) and before.allows(signal)
   require before.signal(id) is some(was) and was.radio == signal.radio and was.arfcn == signal.arfcn
   require is_renumbered(before, after, id, signal)
   claim is_safe_change(before, after) and writes_only_working_entries(before, after)

@@ -48,8 +48,10 @@ test "each obstacle stops a renumbering" {
 test "a radio's last PCI can be chosen, and then there are none" {
   (radio, last) = each((Radio.lte, 503), (Radio.nr, 1007))
   current = Signal { radio, arfcn: 1, pci: 0 }
+  var network = Network.new()
+  network.put_cell("a", Cell { station: "hall", signal: current })
   var taken = Set.of(List.filled_by(last, pci => Signal { ..current, pci }))
-  expect choose_signal(current, taken, Map())?.pci == last
+  expect choose_signal(network, "a", taken, Map())?.pci == last
   taken.add(Signal { ..current, pci: last })
-  expect choose_signal(current, taken, Map()) is none
+  expect choose_signal(network, "a", taken, Map()) is none
 }

@@ -1,4 +1,5 @@
 // Works out the repaired configuration of a whole network.
+import ./audit { is_off_plan }
 import ./clashes { Collision, collides, confuses, is_in_clash }
 import ./lists
 import ./network { CellId, Link, Network }
@@ -61,7 +62,7 @@ fn settle(edit network: Network) {
     }
 
     spec start = network
-    resolve_clashes(edit network)
+    renumber_cells(edit network)
     proof working_entries_add_up(old network, start, network)
     repairs = lists.possible_repairs(network)
     if repairs.is_empty() { return }
@@ -73,7 +74,7 @@ fn settle(edit network: Network) {
   }
 }
 
-fn resolve_clashes(edit network: Network) {
+fn renumber_cells(edit network: Network) {
   claim is_safe_change(old network, network) and writes_only_working_entries(old network, network)
   claim every link: Link { network.entries.has(link) == (old network).entries.has(link) }
   claim every id: CellId { not can_resolve(network, id) }
@@ -81,17 +82,17 @@ fn resolve_clashes(edit network: Network) {
   var usage = renumber.count_usage(network), has_changed = true
 
   // One cell's move can free a PCI for a cell that had none, so go round until nothing moves. A
-  // cell that has moved is never in a clash again.
+  // cell that has moved is never in a clash or off-plan again.
   while has_changed {
     invariant has_changed or every id: CellId { not can_resolve(network, id) }
 
     has_changed = false
     spec start = network
-    clashing = clashing_cells(network)
-    for done, id in clashing {
+    waiting = cells_needing_pcis(network)
+    for done, id in waiting {
       invariant has_changed
         or (identical(network, start)
-          and every tried in clashing[..done] { not can_resolve(start, tried) })
+          and every tried in waiting[..done] { not can_resolve(start, tried) })
 
       spec earlier = network
       if renumber(edit network, edit usage, id) { has_changed = true }
@@ -103,15 +104,18 @@ fn resolve_clashes(edit network: Network) {
 
 // A new PCI interrupts a cell's service, so the cells that end the most clashes come first. A tie
 // goes to the one with fewer neighbors to update.
-pub fn clashing_cells(network: Network) -> List<CellId> {
-  claim every id: CellId { result.has(id) == is_in_clash(network, id) }
+pub fn cells_needing_pcis(network: Network) -> List<CellId> {
+  claim every id: CellId {
+    result.has(id) == (is_in_clash(network, id) or is_off_plan(network, id))
+  }
 
-  var clash_counts = Map<CellId, Int>()
+  var clash_counts = Map.of(audit.off_plan_cells(network), id => (id, 0))
   members = colliding(network) + confused(network)
   for done, (id, signal) in members {
     invariant every cell: CellId {
       clash_counts.has(cell)
-        == (network.signal(cell) is some(own) and members[..done].has((cell, own)))
+        == (is_off_plan(network, cell)
+          or (network.signal(cell) is some(own) and members[..done].has((cell, own))))
     }
 
     if network.signal(id) == signal { clash_counts.increment(id) }

@@ -53,6 +53,21 @@ test "an entry for an outside cell stays outdated if the right one would clash" 
   expect repair(network) == network
 }
 
+test "off-plan cells move after the clashing ones, and those with fewer neighbors first" {
+  expect repair(sketch("a=0 b=0 m=9^ y=1 z=1* a>m y-z 1..4"))
+    == sketch("a=4 b=3 m=9^ y=2 z=1* a>m y-z 1..4")
+}
+
+test "an off-plan cell has the same obstacles as a clashing one" {
+  network = sketch("{each("a=0*", "a=0!", "a=0 b=1! a-b", "a=0 a>gone=7")} 1..4")
+  expect repair(network) == network
+}
+
+test "no list is repaired into a clash for a cell whose pool is full" {
+  network = sketch("h=1 a=2* b=2 h-a b>h {each("", "h>b=9")} 1..2")
+  expect repair(network) == network
+}
+
 test "a cell with no free PCI gets the one that a later cell gives up" {
   // Around a, every PCI is taken. z holds 2, and gives it up because of y.
   var network = sketch("a=0 hub=0! m=1* z=2 y=2* a>hub a-m m-z z-y")
@@ -128,7 +143,7 @@ test "the same holds in a list whose repairs depend on one another" (
   expect model.mix_ups(before).has_all(model.mix_ups(after))
 }
 
-test "the same holds with a plan, and nothing more is left to repair" (
+test "the same holds with a plan, and cells move only with cause and into its pools" (
   drawn: DrawnNetwork,
   hub: DrawnHub,
   plan: DrawnPlan,
@@ -139,6 +154,11 @@ test "the same holds with a plan, and nothing more is left to repair" (
     expect_just_the_safe_repairs(before, after)
     expect model.mix_ups(before).has_all(model.mix_ups(after))
     expect repair(after, remove_unknown) == after
+    for id, cell in after.cells {
+      if cell == before.cells[id] { continue }
+      expect model.is_mixed_up(before, id) or model.is_off_plan(before, id)
+      expect not model.is_off_plan(after, id)
+    }
   }
 }
 

@@ -81,7 +81,7 @@ fn reasons(proposal: Proposal) -> List<Text> {
     }
   }
 
-  repair.clashing_cells(proposal.after).sorted().map(id => kept_pci_line(proposal.after, id))
+  repair.cells_needing_pcis(proposal.after).sorted().map(id => kept_pci_line(proposal.after, id))
     + list_reasons(proposal.after, proposal.remaining)
 }
 
@@ -107,6 +107,8 @@ fn kept_pci_line(network: Network, id: CellId) -> Text {
     some(:fixed) => "it's fixed"
     some(:listed_by_fixed(other)) => "the fixed cell {other} lists it"
     some(:lists_unknown(other)) => "the unknown cell {other} may list it"
+    none if network.plan is some(plan) and plan.has_pool(network.cells[id].signal.frequency()) =>
+      "its pools have no free one"
     none => "every other one is taken nearby"
   }
 

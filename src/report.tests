@@ -65,6 +65,13 @@ test "running out of PCIs is explained" {
     .contains("a keeps its PCI, because every other one is taken nearby")
 }
 
+test "the reason names pools only on a frequency that has one" {
+  var network = sketch("a=0 0..0")
+  network.put_cell("b", Cell { station: "hall", signal: Signal { ..nr(0), arfcn: 2 } })
+  expect kept_pci_line(network, "a") == "a keeps its PCI, because its pools have no free one"
+  expect kept_pci_line(network, "b") == "b keeps its PCI, because every other one is taken nearby"
+}
+
 test "both reports are the model's" (drawn: DrawnNetwork, plan: DrawnPlan, remove_unknown: Bool) {
   network = each(drawn.build(), drawn.build(plan))
   proposal = propose(network, remove_unknown)

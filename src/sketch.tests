@@ -71,13 +71,20 @@ fn DrawnSignal.signal(self) -> Signal {
   }
 }
 
-// Either of the last two names may be an outside cell.
-pub data DrawnPlan { outside: [DrawnSignal?; 2] }
+// Either of the last two names may be an outside cell. A pool has its first signal, and how many
+// more PCIs follow that, so they often run out.
+pub data DrawnPlan { outside: [DrawnSignal?; 2], pools: [(DrawnSignal, HubPci)?; 3] }
 
 pub fn DrawnPlan.build(self) -> Plan {
   var plan = Plan.new()
   for at, drawn in @outside {
     if drawn?.signal() is some(signal) { plan.outside[names[5 + at]] = signal }
+  }
+
+  for pool in @pools {
+    if pool is some((first, more)) {
+      plan.add_pool(first.signal().frequency(), first.pci, first.pci + more)
+    }
   }
 
   plan
