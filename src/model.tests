@@ -72,6 +72,29 @@ pub fn open_signals(network: Network, id: Str) -> List<Signal> {
   })
 }
 
+// The PCI that a cell gets under a plan, if it moves now.
+pub fn best_signal(network: Network, id: Str) -> Signal? {
+  near = names
+    .filter(
+      other => network.entries.has(Link { from: id, to: other })
+        or network.entries.has(Link { from: other, to: id })
+    )
+    .filter_map(other => broadcast(network, other))
+  open_signals(network, id).min_by(signal => {
+    sharing = near.count(
+      other => other.radio == signal.radio
+        and other.arfcn == signal.arfcn
+        and (other.pci - signal.pci) % 3 == 0
+    )
+    users = names.count(other => match broadcast(network, other) {
+      some(real) => real == signal
+      none => network.entries.any((link, listed) => link.to == other and listed == signal)
+    })
+
+    (sharing, users, signal.pci)
+  })
+}
+
 // Whether an entry that was added or updated can be taken for its own cell or another neighbor.
 pub fn has_clashing_edit(before: Network, after: Network) -> Bool {
   mix_ups(after).any(((from, _, to, signal)) => {

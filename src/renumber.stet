@@ -109,6 +109,7 @@ pub fn count_usage(network: Network) -> Usage {
 }
 
 // Prefers the least used PCI, since in an open hall a cart may hear cells that no list connects.
+// With a plan, it matters more that few neighbors have the same PCI mod 3, since those interfere.
 fn choose_signal(network: Network, id: CellId, taken: Set<Signal>, usage: Usage) -> Signal? {
   spec own = network.signal(id)?.frequency()
   claim if result is some(signal) {
@@ -121,9 +122,23 @@ fn choose_signal(network: Network, id: CellId, taken: Set<Signal>, usage: Usage)
     }
   }
 
+  sharing = if network.plan is none { [0; 3] } else { count_remainders(network, id) }
   allowed_signals(network, network.cells[id].signal)
     .filter(signal => not taken.has(signal))
-    .min_by(signal => usage.get(signal) else 0)
+    .min_by(signal => (sharing[signal.pci % 3], usage.get(signal) else 0))
+}
+
+// How many of the cell's neighbors on its frequency really have each remainder mod 3.
+fn count_remainders(network: Network, id: CellId) -> [Int; 3] {
+  frequency = network.cells[id].signal.frequency()
+  var counts = [0; 3]
+  for neighbor in network.neighbors(id) {
+    if network.signal(neighbor) is some(signal) and signal.frequency() == frequency {
+      counts[signal.pci % 3] += 1
+    }
+  }
+
+  counts
 }
 
 // Returns the signals that a cell may have in place of this one, lowest first.

@@ -1,5 +1,7 @@
+import ./model
+import ./plan { Plan }
 import ./radio { Radio }
-import ./sketch { nr, sketch }
+import ./sketch { DrawnNetwork, DrawnPlan, nr, sketch }
 
 fn renumbered(take network: Network, id: CellId) -> Network? {
   var usage = count_usage(network)
@@ -21,6 +23,39 @@ test "the new PCI isn't one that a neighbor has in a stale entry" {
 
 test "an unused PCI is preferred to one that's used far away" {
   expect renumbered(sketch("a=0 b=0 far=1 a-b"), "a")?.signal("a") == nr(2)
+}
+
+test "with any plan, a remainder that no neighbor has is preferred to an unused PCI" {
+  var network = sketch("a=0 b=0 c=1 far=2 a-b a-c")
+  expect renumbered(network, "a")?.signal("a") == nr(3)
+  network.set_plan(Plan.new())
+  expect renumbered(network, "a")?.signal("a") == nr(5)
+  expect renumbered(sketch("a=0 b=0 c=1 far=2 a-b a-c 0..4"), "a")?.signal("a") == nr(2)
+}
+
+test "remainders are those really broadcast, by outside and one-way neighbors too" {
+  expect renumbered(sketch("a=99 b=30 m=31^ b>a a>m=32 0..5"), "a")?.signal("a") == nr(2)
+}
+
+test "a shared remainder is no reason to move" {
+  expect renumbered(sketch("a=0 b=3 a-b 0..5"), "a") is none
+}
+
+test "with a plan, a cell moves when and where the model says" (
+  drawn: DrawnNetwork,
+  plan: DrawnPlan,
+) {
+  network = drawn.build(plan)
+  for id, _ in network.cells {
+    has_cause = model.is_mixed_up(network, id) or model.is_off_plan(network, id)
+    expected = if has_cause and obstacle(network, id) is none {
+      model.best_signal(network, id)
+    } else {
+      none
+    }
+
+    expect renumbered(network, id)?.signal(id) == expected
+  }
 }
 
 test "a cell counts once for a PCI, however many entries give it" {

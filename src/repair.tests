@@ -58,6 +58,10 @@ test "off-plan cells move after the clashing ones, and those with fewer neighbor
     == sketch("a=4 b=3 m=9^ y=2 z=1* a>m y-z 1..4")
 }
 
+test "remainders go by the moves made so far" {
+  expect repair(sketch("a=98 b=97 a-b 0..0 3..4")) == sketch("a=0 b=4 a-b 0..0 3..4")
+}
+
 test "an off-plan cell has the same obstacles as a clashing one" {
   network = sketch("{each("a=0*", "a=0!", "a=0 b=1! a-b", "a=0 a>gone=7")} 1..4")
   expect repair(network) == network
