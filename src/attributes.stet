@@ -2,23 +2,24 @@
 import unicode
 import ./formats { gives_signal }
 import ./go_xml { Element }
-import ./radio { Radio, Signal }
+import ./radio { Frequency, Radio, Signal }
 
 pub data InvalidFile { message: Text }
 
 pub fn read_signal(element: Element) -> Signal {
   claim if succeeds { gives_signal(element, "radio", "arfcn", "pci", result) }
 
-  radio = Radio.from_name(required(element, "radio"))
-    else fail invalid(element, "needs lte or nr for radio")
-  Signal {
-    radio,
-    arfcn: read_number(element, "arfcn", radio.max_arfcn),
-    pci: read_number(element, "pci", radio.max_pci),
-  }
+  Frequency { radio, arfcn } = read_frequency(element)
+  Signal { radio, arfcn, pci: read_number(element, "pci", radio.max_pci) }
 }
 
-fn read_number(element: Element, name: Str, highest: Int) -> Int {
+pub fn read_frequency(element: Element) -> Frequency {
+  radio = Radio.from_name(required(element, "radio"))
+    else fail invalid(element, "needs lte or nr for radio")
+  Frequency { radio, arfcn: read_number(element, "arfcn", radio.max_arfcn) }
+}
+
+pub fn read_number(element: Element, name: Str, highest: Int) -> Int {
   if required(element, name).to_int() is some(number) and 0 <= number <= highest { return number }
   fail invalid(element, "needs a number from 0 to {highest} for {name}")
 }

@@ -1,8 +1,9 @@
-// What a change file and an export mean, as README.md describes them. Only claims use this.
+// What change files, exports and plans mean, as README.md describes them. Only claims use this.
 import ./changes { Change }
 import ./go_xml { Element, Located }
 import ./network { Cell, CellId, Link, Network }
-import ./radio { Signal }
+import ./plan { Plan }
+import ./radio { Frequency, Signal }
 
 // There's one edit for each change, under the right station and cell, and nothing else.
 pub spec fn holds_exactly(elements: [Element], network: Network, changes: [Change]) -> Bool {
@@ -115,6 +116,39 @@ pub spec fn is_cell(element: Element, id: CellId, cell: Cell) -> Bool {
 
 pub spec fn is_entry(element: Element, to: CellId, signal: Signal) -> Bool {
   value(element, "cell") == to and gives_signal(element, "radio", "arfcn", "pci", signal)
+}
+
+// The plan has the file's outside cells and pools, and no others.
+pub spec fn states_exactly(file: [Located], plan: Plan) -> Bool {
+  (every id: CellId, signal: Signal {
+    (plan.outside.get(id) == signal) == any found in file {
+      found.element.name == "outside" and is_entry(found.element, id, signal)
+    }
+  })
+    and (every frequency: Frequency {
+      plan.has_pool(frequency) == any found in file {
+        found.element.name == "pool" and is_pool_on(found.element, frequency)
+      }
+    })
+    and every signal: Signal {
+      plan.is_pooled(signal) == any found in file {
+        found.element.name == "pool" and is_pool_of(found.element, signal)
+      }
+    }
+}
+
+pub spec fn is_pool_on(element: Element, frequency: Frequency) -> Bool {
+  value(element, "radio") == (if frequency.radio is :lte { "lte" } else { "nr" })
+    and gives_number(element, "arfcn", frequency.arfcn)
+}
+
+pub spec fn is_pool_of(element: Element, signal: Signal) -> Bool {
+  is_pool_on(element, Frequency { radio: signal.radio, arfcn: signal.arfcn })
+    and value(element, "from") is some(first)
+    and value(element, "to") is some(last)
+    and parsed_int(first) is some(from)
+    and parsed_int(last) is some(to)
+    and from <= signal.pci <= to
 }
 
 pub spec fn gives_signal(

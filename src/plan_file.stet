@@ -1,0 +1,93 @@
+// Reads the site's plan, as strictly as an export.
+import ./attributes {
+  InvalidFile, allow_only, invalid, read_frequency, read_name, read_number, read_signal,
+}
+import ./formats { is_entry, is_pool_of, is_pool_on, states_exactly }
+import ./go_xml { Element, GoXml, Located }
+import ./network { CellId, Network }
+import ./plan { Plan }
+import ./radio { Frequency, Signal }
+
+pub data PlanFile {
+  plan: Plan,
+  lines: Map<CellId, Int>,  // Where each outside cell is given.
+}
+
+// The network has to hold every export already, since an outside cell mustn't be in one.
+pub fn read_plan(network: Network, document: [u8]) -> PlanFile {
+  claim if succeeds {
+    any GoXml.parse(parsed) returned elements {
+      parsed == document and states_exactly(elements, result.plan)
+    }
+  }
+
+  elements = GoXml.parse(document) catch e { fail InvalidFile { message: e.message } }
+  read_elements(network, elements)
+}
+
+fn read_elements(network: Network, elements: [Located]) -> PlanFile {
+  claim if succeeds { states_exactly(elements, result.plan) }
+
+  var plan = Plan.new(), lines = Map<CellId, Int>()
+  for done, located in elements {
+    invariant states_exactly(elements[..done], plan)
+
+    element = located.element
+    {
+      match (element.depth, element.name[..]) {
+        (0, "plan") => allow_only(element, [])
+        (1, "pool") => add_pool(edit plan, element)
+        (1, "outside") => lines[add_outside(edit plan, network, element)] = located.line
+        else => fail invalid(element, "isn't expected here")
+      }
+    } catch e {
+      fail InvalidFile { message: "line {located.line}: {e.message}" }
+    }
+  }
+
+  PlanFile { plan, lines }
+}
+
+fn add_pool(edit plan: Plan, element: Element) {
+  claim identical(plan.outside, old plan.outside)
+  claim if succeeds {
+    every frequency: Frequency {
+      plan.has_pool(frequency) == ((old plan).has_pool(frequency) or is_pool_on(element, frequency))
+    }
+  }
+
+  claim if succeeds {
+    every signal: Signal {
+      plan.is_pooled(signal) == ((old plan).is_pooled(signal) or is_pool_of(element, signal))
+    }
+  }
+
+  allow_only(element, ["radio", "arfcn", "from", "to"])
+  frequency = read_frequency(element)
+  from = read_number(element, "from", frequency.radio.max_pci)
+  to = read_number(element, "to", frequency.radio.max_pci)
+  if from > to {
+    fail invalid(element, "has {from} for from, which is above its {to} for to")
+  }
+
+  plan.add_pool(frequency, from, to)
+}
+
+fn add_outside(edit plan: Plan, network: Network, element: Element) -> CellId {
+  claim if succeeds {
+    every id: CellId, signal: Signal {
+      (plan.outside.get(id) == signal)
+        == ((old plan).outside.get(id) == signal or is_entry(element, id, signal))
+    }
+  }
+
+  allow_only(element, ["cell", "radio", "arfcn", "pci"])
+  id = read_name(element, "cell")
+  if plan.outside.has(id) { fail invalid(element, "repeats {id}") }
+  if network.cells.get(id) is some(cell) {
+    fail invalid(element, "names {id}, which is in station {cell.station}'s export")
+  }
+
+  plan.outside[id] = read_signal(element)
+  id
+}
