@@ -1,4 +1,4 @@
-// cell-audit [--propose FILE [--remove-unknown]] EXPORT...
+// cell-audit [--plan FILE] [--propose FILE [--remove-unknown]] EXPORT...
 import cli
 import io
 import system
@@ -7,6 +7,7 @@ import ./change_file
 import ./exports
 import ./names
 import ./network { Network }
+import ./plan_file
 import ./proposal { propose }
 import ./report
 
@@ -20,13 +21,16 @@ claim never uses io.save_new except [run]
 // Finds clashing cell identifiers and stale neighbor entries in the stations' XML exports.
 data Options {
   exports: List<cli.File>,  // one XML file for each station
+  plan: cli.File?,          // the site's pools of PCIs, and the cells that are someone else's
   propose: cli.File?,       // write a new change file, and audit the changed configuration
   remove_unknown: Bool,     // also propose removing the entries for cells that are in no export
 }
   where exports.size > 0, "name at least one export",
     propose is not none or not remove_unknown, "--remove-unknown needs --propose"
 
-Options is cli.Cli { exports as "EXPORT", propose as "--propose FILE" }
+Options is cli.Cli {
+  exports as "EXPORT", plan as "--plan FILE", propose as "--propose FILE"
+}
 
 table Outcome | exit_code: u8 {
   clean       | 0
@@ -60,8 +64,41 @@ fn read_network(files: [cli.File]) -> Network {
   }
 
   if names.find_lookalikes(network) is some((first, second)) {
-    both = "{names.describe(network, first)} and {names.describe(network, second)}"
-    fail Failure { message: "{both} look the same, but are spelled differently" }
+    fail Failure { message: names.describe_lookalikes(network, first, second) }
+  }
+
+  network
+}
+
+fn with_plan(take network: Network, given: cli.File?) -> Network {
+  // It adds the plan in that file, and changes nothing else.
+  claim if given is none { succeeds and identical(result, old network) }
+  claim before io.read(path, _) { given is some(file) and path == file.path() }
+  claim before plan_file.read_plan(_, document) {
+    last io.read returned contents and contents == document
+  }
+
+  claim if succeeds and given is not none {
+    identical(result.cells, old network.cells)
+      and identical(result.entries, old network.entries)
+      and names.are_names_distinct(result)
+      and any plan_file.read_plan(_, _) returned found {
+        result.plan is some(plan) and identical(plan, found.plan)
+      }
+  }
+
+  file = given else return network
+  document = io.read(file.path()) catch e { fail Failure { message: e.unquoted() } }
+  found = plan_file.read_plan(network, document) catch e {
+    fail Failure { message: "{file.text()}: {e.message}" }
+  }
+
+  network.set_plan(found.plan)
+  if names.find_lookalikes(network) is some((first, second)) {
+    // The exports' names have been checked, so at least one of these is the plan's.
+    line = found.lines.get(second) else found.lines[first]
+    problem = names.describe_lookalikes(network, first, second)
+    fail Failure { message: "{file.text()}: line {line}: {problem}" }
   }
 
   network
@@ -118,19 +155,26 @@ fn run(options: Options, network: Network) -> Outcome {
 }
 
 fn main() -> u8 {
-  // One run is made, on the options and the exports that the user gave.
+  // One run is made, on the options, the exports and the plan that the user gave.
   claim cli.read<Options> called and run.calls.size <= 1
-  claim after cli.read<Options>(_, _, _, _, _) returned _ { read_network failed _ or run called }
+  claim after cli.read<Options>(_, _, _, _, _) returned _ {
+    read_network failed _ or with_plan failed _ or run called
+  }
+
   claim before run(given, network) {
     any cli.read<Options>(_, _, _, _, _) returned asked {
       identical(given, asked) and any read_network(files) returned joined {
-        identical(files, asked.exports[..]) and identical(joined, network)
+        identical(files, asked.exports[..]) and any with_plan(exported, file) returned planned {
+          identical(exported, joined)
+            and identical(file, asked.plan)
+            and identical(planned, network)
+        }
       }
     }
   }
 
   // The exit codes are README.md's.
-  claim if read_network failed _ or run failed _ { result == 2 }
+  claim if read_network failed _ or with_plan failed _ or run failed _ { result == 2 }
   claim every run(_, _) returned outcome {
     result == match outcome {
       :clean => 0
@@ -141,7 +185,7 @@ fn main() -> u8 {
   }
 
   options = cli.read<Options>("cell-audit") catch e { return cli.report(e) }
-  outcome = run(options, read_network(options.exports)) catch e {
+  outcome = run(options, with_plan(read_network(options.exports), options.plan)) catch e {
     return io.report(Outcome.failed.exit_code, "cell-audit: {system.unquoted_line(e.message)}")
   }
 

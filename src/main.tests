@@ -2,7 +2,7 @@
 import server/scenarios { CommandResult, read_file, run_command }
 import ./model
 import ./operator
-import ./sketch { DrawnNetwork, Station, sketch }
+import ./sketch { DrawnNetwork, DrawnPlan, Station, sketch }
 
 fn export(cell: Str, pci: Int, neighbor: Str, neighbor_pci: Int, fixed: Str = "false") -> Text {
   """
@@ -182,13 +182,15 @@ fn write_exports(network: Network) -> List<Text> {
   })
 }
 
-test "the report, the change file and the exit code are the model's" (
-  drawn: DrawnNetwork,
-  remove_unknown: Bool,
-) with scenarios {
+fn expect_as_the_model(drawn: DrawnNetwork, plan: DrawnPlan?, remove_unknown: Bool) {
   scenarios.run(main, autostart: false, () => {
-    before = drawn.build()
-    files = write_exports(before)
+    before = drawn.build(plan)
+    var files = write_exports(before)
+    if plan is some(given) {
+      scenarios.write_file("plan.xml", operator.plan_of(given))
+      files.push("--plan plan.xml")
+    }
+
     first_report = model.audit_report(before)
     first_code: u8 = if model.finding_lines(before).is_empty() { 0 } else { 1 }
     expect run_command(files.join(" "))
@@ -205,6 +207,53 @@ test "the report, the change file and the exit code are the model's" (
 
     expect run_command("--propose two {flag} {files.reversed().join(" ")}") == ran
     expect read_file("two") == read_file("one")
+  })
+}
+
+test "the report, the change file and the exit code are the model's" (
+  drawn: DrawnNetwork,
+  remove_unknown: Bool,
+) with scenarios {
+  expect_as_the_model(drawn, none, remove_unknown)
+}
+
+test "they're the model's with a plan too" (
+  drawn: DrawnNetwork,
+  plan: DrawnPlan,
+  remove_unknown: Bool,
+) with scenarios {
+  expect_as_the_model(drawn, plan, remove_unknown)
+}
+
+fn outside(name: Str) -> Text { "<outside cell='{name}' radio='nr' arfcn='1' pci='9'/>" }
+
+test "a bad plan stops the run, with its file and line" with scenarios {
+  alike = "look the same, but are spelled differently"
+  (elements, problem) = each(
+    (outside("a"), "<outside> names a, which is in station hall-a's export"),
+    (outside("m") + outside("m"), "<outside> repeats m"),
+    (
+      "<pool radio='nr' arfcn='650688' from='119' to='90'/>",
+      "<pool> has 119 for from, which is above its 90 for to",
+    ),
+    (outside("a\u{ad}"), "a in station hall-a and a&#xad; in the plan {alike}"),
+    (outside("b\u{ad}"), "b in station hall-a and b&#xad; in the plan {alike}"),
+    (outside("G 1"), "G 1 in the plan and G&#xa0;1 in station hall-c {alike}"),
+    (outside("m 1") + outside("m\u{a0}1"), "m 1 in the plan and m&#xa0;1 in the plan {alike}"),
+    ("text", "there's text outside a tag"),
+  )
+  with_tool(() => {
+    scenarios.write_file("c.xml", export("c", 3, "G\u{a0}1", 9))
+    scenarios.write_file("plan.xml", "<plan>\n{elements}</plan>")
+    expect run_command("--plan plan.xml --propose out a.xml c.xml")
+      == refusal("plan.xml: line 2: {problem}")
+    expect read_file("out") is none
+  })
+}
+
+test "a missing plan stops the run" with scenarios {
+  with_tool(() => {
+    expect run_command("--plan plan.xml a.xml") == refusal("plan.xml: no such file or folder")
   })
 }
 

@@ -16,7 +16,7 @@ fn appearance(name: Str) -> Text {
 }
 
 spec fn is_named(network: Network, id: CellId) -> Bool {
-  network.cells.has(id) or any link, _ in network.entries { link.to == id }
+  network.is_known(id) or any link, _ in network.entries { link.to == id }
 }
 
 pub spec fn are_names_distinct(network: Network) -> Bool {
@@ -47,13 +47,20 @@ pub fn find_lookalikes(network: Network) -> (CellId, CellId)? {
 fn all_names(network: Network) -> List<CellId> {
   claim every id: CellId { result.has(id) == is_named(network, id) }
 
-  (network.cells.keys() + audit.unknown_entries(network).map(link => link.to)).sorted()
+  outside = if network.plan is some(plan) { plan.outside.keys() } else { List<CellId>() }
+  (network.cells.keys() + outside + audit.unknown_entries(network).map(link => link.to)).sorted()
 }
 
-// Spells a name out with XML's character references, and gives a station whose export has it.
-pub fn describe(network: Network, id: CellId) -> Text {
+pub fn describe_lookalikes(network: Network, first: CellId, second: CellId) -> Text {
+  both = "{describe(network, first)} and {describe(network, second)}"
+  "{both} look the same, but are spelled differently"
+}
+
+// Spells a name out with XML's character references, and says where to find it.
+fn describe(network: Network, id: CellId) -> Text {
   spelling =
     id.char_list().map(char => if Int(char) < 128 { "{char}" } else { "&#x{Int(char).hex(1)};" })
+  if network.is_outside(id) { return "{spelling.join("")} in the plan" }
   holder = if network.cells.has(id) { id } else { network.neighbors(id).sorted()[0] }
   "{spelling.join("")} in station {network.cells[holder].station}"
 }

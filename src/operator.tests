@@ -2,6 +2,7 @@
 import ./go_xml { Element, GoXml }
 import ./network { Cell, Link, Network }
 import ./radio { Radio, Signal }
+import ./sketch { DrawnPlan }
 
 fn escaped(name: Str) -> Text {
   name.replace("&", "&amp;").replace("<", "&lt;").replace("'", "&apos;")
@@ -32,6 +33,20 @@ pub fn export_of(network: Network, station: Str) -> Text {
   }
 
   xml + "</station>\n"
+}
+
+pub fn plan_of(drawn: DrawnPlan) -> Text {
+  var xml = "<plan>\n"
+  for (first, more) in drawn.pools.filter_map(pool => pool) {
+    frequency = "radio='{first.signal().radio.name}' arfcn='{first.signal().arfcn}'"
+    xml.add("<pool {frequency} from='{first.pci}' to='{first.pci + more}'/>\n")
+  }
+
+  for id, signal in drawn.build().outside {
+    xml.add("<outside cell='{escaped(id)}' {attributes(signal)}/>\n")
+  }
+
+  xml + "</plan>\n"
 }
 
 fn value(element: Element, name: Str) -> Text? {

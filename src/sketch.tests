@@ -63,7 +63,7 @@ pub data DrawnNetwork {
   entries: List<(CellNumber, NameNumber, DrawnSignal?)>,
 }
 
-fn DrawnSignal.signal(self) -> Signal {
+pub fn DrawnSignal.signal(self) -> Signal {
   match @frequency else :usual {
     :usual => nr(@pci)
     :other_radio => Signal { ..nr(@pci), radio: :lte }
