@@ -457,3 +457,254 @@ test "an entry is added if --remove-unknown ends its clash" with scenarios {
     flag: "--remove-unknown",
   )
 }
+
+// Expects this report, and a change file that holds just the changes in it.
+fn expect_with_plan(flags: Str, station: Str, plan: Str, exit_code: u8, stdout: Str) {
+  scenarios.run(main, autostart: false, () => {
+    scenarios.write_file("hall.xml", station)
+    scenarios.write_file("plan.xml", plan)
+    expect run_command("--plan plan.xml {flags} hall.xml") == CommandResult { exit_code, stdout }
+    if flags.is_empty() { return }
+
+    var before = Network.new()
+    exports.add_export(edit before, station)
+    before.set_plan(plan_file.read_plan(before, plan).plan)
+    after = operator.apply(before, read_file("out") else panic("no change file"))
+    expect stdout.contains(model.changes_section(before, after) + "\n")
+  })
+}
+
+test "cells that list an outside cell can audit clean" with scenarios {
+  station = """
+    <station id="Hall">
+      <cell id="A" radio="nr" arfcn="650688" pci="90">
+        <neighbor cell="Macro" radio="lte" arfcn="1300" pci="77"/>
+      </cell>
+      <cell id="B" radio="nr" arfcn="650688" pci="90">
+        <neighbor cell="Macro" radio="lte" arfcn="1300" pci="77"/>
+      </cell>
+    </station>
+    """
+  plan = """
+    <plan>
+      <pool radio="nr" arfcn="650688" from="90" to="119"/>
+      <outside cell="Macro" radio="lte" arfcn="1300" pci="77"/>
+    </plan>
+    """
+  expect_with_plan("", station, plan, 0, """
+    Audit of 2 cells and 2 neighbor entries: 0 findings
+
+    """)
+}
+
+test "an entry for an outside cell is kept and repaired, and stops no move" with scenarios {
+  station = """
+    <station id="Hall">
+      <cell id="A" radio="nr" arfcn="650688" pci="91">
+        <neighbor cell="H" radio="nr" arfcn="650688" pci="90"/>
+        <neighbor cell="Macro" radio="lte" arfcn="1300" pci="77"/>
+      </cell>
+      <cell id="B" radio="nr" arfcn="650688" pci="91">
+        <neighbor cell="H" radio="nr" arfcn="650688" pci="90"/>
+        <neighbor cell="Macro" radio="lte" arfcn="1300" pci="70"/>
+      </cell>
+      <cell id="H" radio="nr" arfcn="650688" pci="90">
+        <neighbor cell="A" radio="nr" arfcn="650688" pci="91"/>
+        <neighbor cell="B" radio="nr" arfcn="650688" pci="91"/>
+        <neighbor cell="Macro" radio="lte" arfcn="1300" pci="77"/>
+        <neighbor cell="Gone" radio="nr" arfcn="650688" pci="99"/>
+      </cell>
+    </station>
+    """
+  plan = """
+    <plan>
+      <pool radio="nr" arfcn="650688" from="90" to="119"/>
+      <outside cell="Macro" radio="lte" arfcn="1300" pci="77"/>
+    </plan>
+    """
+  expect_with_plan("--propose out --remove-unknown", station, plan, 1, """
+    Audit of 3 cells and 8 neighbor entries: 3 findings
+      confusion: H's neighbors A and B share PCI 91 on NR 650688
+      outdated: B lists Macro with PCI 70 on LTE 1300, but it has PCI 77 on LTE 1300
+      unknown: H lists Gone, which is in no export
+
+    Proposal: 4 changes
+      A: change its PCI from 91 to 92
+      B: update the entry for Macro to PCI 77 on LTE 1300
+      H: update the entry for A to PCI 92 on NR 650688
+      H: remove the entry for Gone
+
+    Audit after the changes: 0 findings
+
+    """)
+}
+
+test "a new PCI avoids the remainders of the neighbors on its frequency" with scenarios {
+  station = """
+    <station id="Hall">
+      <cell id="A" radio="nr" arfcn="650688" pci="90">
+        <neighbor cell="B" radio="nr" arfcn="650688" pci="90"/>
+        <neighbor cell="C" radio="nr" arfcn="650688" pci="91"/>
+        <neighbor cell="D" radio="lte" arfcn="1300" pci="2"/>
+      </cell>
+      <cell id="B" radio="nr" arfcn="650688" pci="90" fixed="pci">
+        <neighbor cell="A" radio="nr" arfcn="650688" pci="90"/>
+      </cell>
+      <cell id="C" radio="nr" arfcn="650688" pci="91">
+        <neighbor cell="A" radio="nr" arfcn="650688" pci="90"/>
+      </cell>
+      <cell id="Far" radio="nr" arfcn="650688" pci="92"/>
+      <cell id="D" radio="lte" arfcn="1300" pci="2">
+        <neighbor cell="A" radio="nr" arfcn="650688" pci="90"/>
+      </cell>
+    </station>
+    """
+  plan = """
+    <plan>
+      <pool radio="nr" arfcn="650688" from="90" to="94"/>
+    </plan>
+    """
+  expect_with_plan("--propose out", station, plan, 1, """
+    Audit of 5 cells and 6 neighbor entries: 1 finding
+      collision: neighbors A and B share PCI 90 on NR 650688
+
+    Proposal: 4 changes
+      A: change its PCI from 90 to 92
+      B: update the entry for A to PCI 92 on NR 650688
+      C: update the entry for A to PCI 92 on NR 650688
+      D: update the entry for A to PCI 92 on NR 650688
+
+    Audit after the changes: 0 findings
+
+    """)
+}
+
+test "off-plan cells move last, unless they're fixed" with scenarios {
+  station = """
+    <station id="Hall">
+      <cell id="A" radio="nr" arfcn="650688" pci="89">
+        <neighbor cell="B" radio="nr" arfcn="650688" pci="92"/>
+      </cell>
+      <cell id="B" radio="nr" arfcn="650688" pci="92">
+        <neighbor cell="A" radio="nr" arfcn="650688" pci="89"/>
+      </cell>
+      <cell id="C" radio="nr" arfcn="650688" pci="100"/>
+      <cell id="D" radio="nr" arfcn="650688" pci="102" fixed="pci"/>
+      <cell id="E" radio="lte" arfcn="1300" pci="7"/>
+      <cell id="Y" radio="nr" arfcn="650688" pci="90">
+        <neighbor cell="Z" radio="nr" arfcn="650688" pci="90"/>
+      </cell>
+      <cell id="Z" radio="nr" arfcn="650688" pci="90" fixed="pci">
+        <neighbor cell="Y" radio="nr" arfcn="650688" pci="90"/>
+      </cell>
+    </station>
+    """
+  plan = """
+    <plan>
+      <pool radio="nr" arfcn="650688" from="90" to="92"/>
+      <pool radio="nr" arfcn="650688" from="100" to="101"/>
+    </plan>
+    """
+  expect_with_plan("--propose out", station, plan, 3, """
+    Audit of 7 cells and 4 neighbor entries: 3 findings
+      collision: neighbors Y and Z share PCI 90 on NR 650688
+      off-plan: A has PCI 89 on NR 650688, which is in no pool
+      off-plan: D has PCI 102 on NR 650688, which is in no pool
+
+    Proposal: 4 changes
+      A: change its PCI from 89 to 90
+      B: update the entry for A to PCI 90 on NR 650688
+      Y: change its PCI from 90 to 91
+      Z: update the entry for Y to PCI 91 on NR 650688
+
+    Audit after the changes: 1 finding
+      off-plan: D has PCI 102 on NR 650688, which is in no pool
+
+    Why they remain:
+      D keeps its PCI, because it's fixed
+
+    """)
+}
+
+test "cells stay if their pools have no free PCI" with scenarios {
+  station = """
+    <station id="Hall">
+      <cell id="A" radio="nr" arfcn="650688" pci="91">
+        <neighbor cell="H" radio="nr" arfcn="650688" pci="90"/>
+      </cell>
+      <cell id="B" radio="nr" arfcn="650688" pci="91" fixed="pci">
+        <neighbor cell="H" radio="nr" arfcn="650688" pci="90"/>
+      </cell>
+      <cell id="H" radio="nr" arfcn="650688" pci="90">
+        <neighbor cell="A" radio="nr" arfcn="650688" pci="91"/>
+        <neighbor cell="B" radio="nr" arfcn="650688" pci="91"/>
+        <neighbor cell="X" radio="nr" arfcn="650688" pci="5"/>
+      </cell>
+      <cell id="X" radio="nr" arfcn="650688" pci="5">
+        <neighbor cell="H" radio="nr" arfcn="650688" pci="90"/>
+      </cell>
+    </station>
+    """
+  plan = """
+    <plan>
+      <pool radio="nr" arfcn="650688" from="90" to="91"/>
+    </plan>
+    """
+  expect_with_plan("--propose out", station, plan, 3, """
+    Audit of 4 cells and 6 neighbor entries: 2 findings
+      confusion: H's neighbors A and B share PCI 91 on NR 650688
+      off-plan: X has PCI 5 on NR 650688, which is in no pool
+
+    Proposal: 0 changes
+
+    Audit after the changes: 2 findings
+      confusion: H's neighbors A and B share PCI 91 on NR 650688
+      off-plan: X has PCI 5 on NR 650688, which is in no pool
+
+    Why they remain:
+      A keeps its PCI, because its pools have no free one
+      B keeps its PCI, because it's fixed
+      X keeps its PCI, because its pools have no free one
+
+    """)
+}
+
+test "an outside cell can be in a clash, and uses its PCI even if nobody lists it" with scenarios {
+  station = """
+    <station id="Hall">
+      <cell id="A" radio="nr" arfcn="650688" pci="30" fixed="pci">
+        <neighbor cell="Mast" radio="nr" arfcn="650688" pci="30"/>
+      </cell>
+      <cell id="B" radio="nr" arfcn="650688" pci="30">
+        <neighbor cell="H" radio="nr" arfcn="650688" pci="31"/>
+      </cell>
+      <cell id="H" radio="nr" arfcn="650688" pci="31">
+        <neighbor cell="Mast" radio="nr" arfcn="650688" pci="30"/>
+        <neighbor cell="B" radio="nr" arfcn="650688" pci="30"/>
+      </cell>
+    </station>
+    """
+  plan = """
+    <plan>
+      <outside cell="Mast" radio="nr" arfcn="650688" pci="30"/>
+      <outside cell="Yard" radio="nr" arfcn="650688" pci="0"/>
+    </plan>
+    """
+  expect_with_plan("--propose out", station, plan, 3, """
+    Audit of 3 cells and 4 neighbor entries: 2 findings
+      collision: neighbors A and Mast share PCI 30 on NR 650688
+      confusion: H's neighbors B and Mast share PCI 30 on NR 650688
+
+    Proposal: 2 changes
+      B: change its PCI from 30 to 2
+      H: update the entry for B to PCI 2 on NR 650688
+
+    Audit after the changes: 1 finding
+      collision: neighbors A and Mast share PCI 30 on NR 650688
+
+    Why they remain:
+      A keeps its PCI, because it's fixed
+      Mast keeps its PCI, because it's an outside cell
+
+    """)
+}

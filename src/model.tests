@@ -174,14 +174,15 @@ pub fn audit_report(network: Network) -> Text {
   section(title, finding_lines(network), "finding", "findings")
 }
 
-fn change_lines(before: Network, after: Network) -> List<Text> {
+pub fn changes_section(before: Network, after: Network) -> Text {
+  ids = Set.of(before.cells.keys() + before.entries.map((link, _) => link.to)).keys().sorted()
   var lines = List<Text>()
-  for from in names.sorted() {
+  for from in ids {
     if before.cells.get(from) is some(was) and after.cells[from] != was {
       lines.push("{from}: change its PCI from {was.signal.pci} to {after.cells[from].signal.pci}")
     }
 
-    for to in names.sorted() {
+    for to in ids {
       match (before.entries.get(Link { from, to }), after.entries.get(Link { from, to })) {
         (none, some(now)) => lines.push("{from}: add an entry for {to} with {described(now)}")
         (some(was), some(now)) if was != now =>
@@ -192,7 +193,7 @@ fn change_lines(before: Network, after: Network) -> List<Text> {
     }
   }
 
-  lines
+  section("Proposal", lines, "change", "changes")
 }
 
 fn has_fixed_list(network: Network, id: Str) -> Bool { network.cells.get(id)?.fixed == :everything }
@@ -274,7 +275,7 @@ fn reason_lines(network: Network) -> List<Text> {
 
 // Returns what's printed about a proposal that turns the first network into the second.
 pub fn proposal_report(before: Network, after: Network) -> Text {
-  var text = section("Proposal", change_lines(before, after), "change", "changes")
+  var text = changes_section(before, after)
   remaining = finding_lines(after)
   text.add("\n" + section("Audit after the changes", remaining, "finding", "findings"))
   if not remaining.is_empty() { text.add("\nWhy they remain:\n") }
