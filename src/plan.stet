@@ -18,6 +18,28 @@ pub fn Plan.is_pooled(self, signal: Signal) -> Bool {
   @pooled.get(signal.frequency()) is some(pcis) and pcis[signal.pci]
 }
 
+// Returns them lowest first.
+pub fn Plan.pooled_signals(self, frequency: Frequency) -> List<Signal> {
+  claim every signal: Signal {
+    result.has(signal) == (signal.frequency() == frequency and @is_pooled(signal))
+  }
+
+  pcis = @pooled.get(frequency) else return []
+  var signals = List<Signal>()
+  for pci, is_pooled in pcis {
+    invariant every signal: Signal {
+      signals.has(signal)
+        == (signal.frequency() == frequency and signal.pci < pci and pcis[signal.pci])
+    }
+
+    if is_pooled {
+      signals.push(Signal { radio: frequency.radio, arfcn: frequency.arfcn, pci })
+    }
+  }
+
+  signals
+}
+
 pub fn Plan.add_pool(edit self, frequency: Frequency, from: Int, to: Int) {
   require 0 <= from <= to <= frequency.radio.max_pci
   claim identical(@outside, old @outside)

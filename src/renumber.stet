@@ -66,9 +66,10 @@ fn signals_of_others(network: Network, cell: CellId, id: CellId) -> List<Signal>
       == any other: CellId { other != id and knows_by(network, cell, other, signal) }
   }
 
-  clashes.neighbors_by_signal(network, cell)
-    .filter((_, ids) => ids.any(other => other != id))
-    .keys()
+  if network.is_outside(cell) { return [] }
+  others = network.neighbors(cell).filter(other => other != id)
+  others.filter_map(other => network.entries.get(Link { from: cell, to: other }))
+    + others.filter_map(other => network.signal(other))
 }
 
 spec fn is_free(network: Network, id: CellId, signal: Signal) -> Bool {
@@ -147,6 +148,10 @@ fn allowed_signals(network: Network, current: Signal) -> List<Signal> {
     result.has(signal) == (signal.frequency() == current.frequency() and network.allows(signal))
   }
 
+  if network.plan is some(plan) and plan.has_pool(current.frequency()) {
+    return plan.pooled_signals(current.frequency())
+  }
+
   signals = List.filled_by(current.radio.max_pci + 1, pci => Signal { ..current, pci })
   prove every signal: Signal {
     if signal.radio == current.radio and signal.arfcn == current.arfcn {
@@ -154,7 +159,7 @@ fn allowed_signals(network: Network, current: Signal) -> List<Signal> {
     }
   }
 
-  signals.filter(signal => network.allows(signal))
+  signals
 }
 
 fn set_signal(edit network: Network, id: CellId, signal: Signal) {

@@ -25,14 +25,15 @@ pub fn repair(before: Network, remove_unknown: Bool = false) -> Network {
   // counting only on the cells that did move. Just undoing the repair could bring back a PCI that's
   // been handed out.
   var movable = Set.of(pruned.cells.keys().filter(id => renumber.obstacle(pruned, id) is none))
+  var repairs = lists.possible_repairs(pruned, movable)
   loop {
-    repairs = lists.possible_repairs(pruned, movable)
     var network = copy pruned
     lists.write_entries(edit network, repairs)
     spec mended = network
     settle(edit network)
     movable.retain(id => network.signal(id) != pruned.signal(id))
-    if lists.possible_repairs(pruned, movable) == repairs {
+    still_possible = lists.possible_repairs(pruned, movable)
+    if still_possible == repairs {
       proof lists.mending_is_safe(pruned, mended, repairs)
       proof safe_changes_add_up(pruned, mended, network)
       proof lists.clear_repairs_work(pruned, mended, network, movable, repairs)
@@ -41,6 +42,8 @@ pub fn repair(before: Network, remove_unknown: Bool = false) -> Network {
       proof safe_changes_add_up(before, pruned, network)
       return network
     }
+
+    repairs = still_possible
   }
 }
 
