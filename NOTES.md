@@ -20,6 +20,7 @@ None.
 ## Other rules
 - Lists are mended before any cell is renumbered, so a clash that only a stale entry causes costs no new PCI, unless that entry has to stay.
 - If a repair needed a cell to move, and it finds no free PCI, the proposal is worked out again, expecting only the cells that did move to move. An entry that's held back then can cause a move, even if it's repaired in the end.
+- After 50 such attempts, no cell on a frequency with a pool is expected to move. Those cells still move where they can, and their entries are then repaired.
 - Cells are renumbered in order of how many clashes they're in, which isn't counted again after each move. Ties go to the one with fewer neighbors, outside ones included, and then by name.
 - A new PCI is the free one that's least used on that frequency, and the lowest of those. With a plan, even an empty one, having the fewest neighbors with the same remainder mod 3 comes before both.
 - An unknown cell counts as using each PCI that an entry gives for it. An outside cell counts once, with the plan's PCI, whoever lists it.

@@ -1,6 +1,6 @@
 // All the stations' cells and neighbor lists, and the site's plan, joined into one view.
 import ./plan { Plan }
-import ./radio { Signal }
+import ./radio { Frequency, Signal }
 
 // A cell's name, which unlike its PCI is unique in the network.
 pub type CellId = Text
@@ -82,6 +82,10 @@ pub fn Network.known_signal(self, id: CellId) -> Signal {
   @signal(id) else panic("the cell is unknown")
 }
 
+pub fn Network.has_pool(self, frequency: Frequency) -> Bool {
+  @plan is some(plan) and plan.has_pool(frequency)
+}
+
 // Whether one of our own cells may have this signal.
 pub fn Network.allows(self, signal: Signal) -> Bool {
   plan = @plan else return true
@@ -104,7 +108,7 @@ pub fn Network.linked_cells(self) -> List<CellId> {
 }
 
 pub fn Network.set_plan(edit self, take plan: Plan) {
-  require plan.outside.all((id, _) => not @cells.has(id))
+  proved require every id, _ in plan.outside { not @cells.has(id) }
 
   @plan = plan
 }

@@ -21,16 +21,24 @@ pub fn read_plan(network: Network, document: [u8]) -> PlanFile {
     }
   }
 
+  claim if succeeds { is_apart(result.plan, network) }
+
   elements = GoXml.parse(document) catch e { fail InvalidFile { message: e.message } }
   read_elements(network, elements)
 }
 
+spec fn is_apart(plan: Plan, network: Network) -> Bool {
+  every id, _ in plan.outside { not network.cells.has(id) }
+}
+
 fn read_elements(network: Network, elements: [Located]) -> PlanFile {
-  claim if succeeds { states_exactly(elements, result.plan) }
+  claim if succeeds {
+    states_exactly(elements, result.plan) and is_apart(result.plan, network)
+  }
 
   var plan = Plan.new(), lines = Map<CellId, Int>()
   for done, located in elements {
-    invariant states_exactly(elements[..done], plan)
+    invariant states_exactly(elements[..done], plan) and is_apart(plan, network)
 
     element = located.element
     {

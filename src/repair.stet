@@ -10,6 +10,11 @@ import ./promises {
 import ./radio { Signal }
 import ./renumber { can_resolve, renumber }
 
+// In a tight pool, each attempt can leave another cell without a PCI, hundreds of times over. After
+// this many, which take a second or two for a thousand cells, repairs stop counting on moves on any
+// frequency that has a pool. That may repair less, so don't lower it without need.
+const hopeful_attempts = 50
+
 pub fn repair(before: Network, remove_unknown: Bool = false) -> Network {
   claim is_safe_change(before, result)
   claim writes_only_working_entries(before, result)
@@ -25,7 +30,7 @@ pub fn repair(before: Network, remove_unknown: Bool = false) -> Network {
   // counting only on the cells that did move. Just undoing the repair could bring back a PCI that's
   // been handed out.
   var movable = Set.of(pruned.cells.keys().filter(id => renumber.obstacle(pruned, id) is none))
-  var repairs = lists.possible_repairs(pruned, movable)
+  var repairs = lists.possible_repairs(pruned, movable), attempts = 0
   loop {
     var network = copy pruned
     lists.write_entries(edit network, repairs)
@@ -44,6 +49,11 @@ pub fn repair(before: Network, remove_unknown: Bool = false) -> Network {
     }
 
     repairs = still_possible
+    attempts += 1
+    if attempts == hopeful_attempts {
+      movable.retain(id => not pruned.has_pool(pruned.cells[id].signal.frequency()))
+      repairs = lists.possible_repairs(pruned, movable)
+    }
   }
 }
 

@@ -72,6 +72,19 @@ test "no list is repaired into a clash for a cell whose pool is full" {
   expect repair(network) == network
 }
 
+test "a chain of cells that each lose their only PCI is left alone, however many attempts it takes" {
+  // c0 has no free PCI. So the entry for it stays, and holds the one that c1 needs, and so on.
+  length = each(3, hopeful_attempts, hopeful_attempts + 5)
+  var chain = "0..1 m0=0^ m1=1^ c0=100 c0>m0"
+  for at in 0..length {
+    (next, wanted) = (at + 1, (at + 1) % 2)
+    chain.add(" h{at}=9* twin{at}={100 + at}^ h{at}>twin{at} h{at}>c{at}={wanted} c{at}>h{at}")
+    chain.add(" c{at}>m{wanted} c{next}={100 + next} c{next}>m{1 - wanted} h{at}-c{next}")
+  }
+
+  expect repair(sketch("{chain} h=9* a=0* b=0 h-a b>h")) == sketch("{chain} h=9* a=0* b=1 h-a h-b")
+}
+
 test "a cell with no free PCI gets the one that a later cell gives up" {
   // Around a, every PCI is taken. z holds 2, and gives it up because of y.
   var network = sketch("a=0 hub=0! m=1* z=2 y=2* a>hub a-m m-z z-y")

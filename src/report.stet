@@ -107,8 +107,7 @@ fn kept_pci_line(network: Network, id: CellId) -> Text {
     some(:fixed) => "it's fixed"
     some(:listed_by_fixed(other)) => "the fixed cell {other} lists it"
     some(:lists_unknown(other)) => "the unknown cell {other} may list it"
-    none if network.plan is some(plan) and plan.has_pool(network.cells[id].signal.frequency()) =>
-      "its pools have no free one"
+    none if network.has_pool(network.cells[id].signal.frequency()) => "its pools have no free one"
     none => "every other one is taken nearby"
   }
 
