@@ -35,9 +35,9 @@ fn pci_changes(before: Network, after: Network) -> List<Change> {
     result.has(change) == (change is :pci(_, _, _) and is_difference(before, after, change))
   }
 
-  before.cells.filter_map((id, cell) => {
-    now = try after.signal(id)
-    if now == cell.signal { none } else { Change.pci(id, cell.signal, now) }
+  before.known_cells().filter_map(id => {
+    (was, now) = (try before.signal(id), try after.signal(id))
+    if now == was { none } else { Change.pci(id, was, now) }
   })
 }
 

@@ -47,8 +47,7 @@ pub fn find_lookalikes(network: Network) -> (CellId, CellId)? {
 fn all_names(network: Network) -> List<CellId> {
   claim every id: CellId { result.has(id) == is_named(network, id) }
 
-  outside = if network.plan is some(plan) { plan.outside.keys() } else { List<CellId>() }
-  (network.cells.keys() + outside + audit.unknown_entries(network).map(link => link.to)).sorted()
+  (network.known_cells() + audit.unknown_entries(network).map(link => link.to)).sorted()
 }
 
 pub fn describe_lookalikes(network: Network, first: CellId, second: CellId) -> Text {

@@ -78,7 +78,16 @@ pub fn Network.are_neighbors(self, a: CellId, b: CellId) -> Bool {
   @lists(a, b) or @lists(b, a)
 }
 
+// Returns the exported and the outside cells.
+pub fn Network.known_cells(self) -> List<CellId> {
+  claim every id: CellId { result.has(id) == @is_known(id) }
+
+  if @plan is some(plan) { @cells.keys() + plan.outside.keys() } else { @cells.keys() }
+}
+
 pub fn Network.known_signal(self, id: CellId) -> Signal {
+  require @is_known(id)
+
   @signal(id) else panic("the cell is unknown")
 }
 

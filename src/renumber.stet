@@ -99,11 +99,7 @@ pub type Usage = Map<Signal, Int>
 
 pub fn count_usage(network: Network) -> Usage {
   var usage = Map<Signal, Int>()
-  for _, cell in network.cells { usage.increment(cell.signal) }
-  if network.plan is some(plan) {
-    for _, signal in plan.outside { usage.increment(signal) }
-  }
-
+  for id in network.known_cells() { usage.increment(network.known_signal(id)) }
   unknown = audit.unknown_entries(network).map(link => (link.to, network.entries[link]))
   for (_, signal) in Set.of(unknown) { usage.increment(signal) }
   usage
@@ -217,7 +213,7 @@ pub fn renumber(edit network: Network, edit usage: Usage, id: CellId) -> Bool {
 }
 
 proof fn clash_means_taken(network: Network, id: CellId, signal: Signal) {
-  require network.signal(id) == signal
+  require network.cells.has(id) and network.signal(id) == signal
   claim is_in_clash(network, id) != is_free(network, id, signal)
 }
 
@@ -231,7 +227,7 @@ proof fn free_signal_is_safe(before: Network, after: Network, id: CellId, signal
   prove every cell: CellId, other: CellId, known: Signal {
     knows_by(after, cell, other, known)
       == if other == id {
-        before.are_neighbors(id, cell) and known == signal
+        not before.is_outside(cell) and before.are_neighbors(id, cell) and known == signal
       } else {
         knows_by(before, cell, other, known)
       }

@@ -213,14 +213,17 @@ pub proof fn shared_pcis_have_a_line(
 ) {
   require audit.are_the_findings(network, findings)
   require a != b and network.lists(cell, a) and network.lists(cell, b)
-  require network.cells.has(a) and network.signal(a) == network.signal(b)
+  require network.is_known(a) and network.signal(a) == network.signal(b)
   claim if finding_lines(network, findings) returns lines {
     any line in lines {
       line.starts_with("confusion: " + cell + "'s") and line.contains(a) and line.contains(b)
     }
   }
 
-  prove clashes.confuses(network, cell, a, b, network.cells[a].signal)
+  prove clashes.confuses(network, cell, a, b, network.known_signal(a))
+  prove any found in findings.confusions {
+    found.cell == cell and found.neighbors.has(a) and found.neighbors.has(b)
+  }
 }
 
 spec fn tells_of_collision(line: Str, found: Collision) -> Bool {
