@@ -1,7 +1,7 @@
 # Notes
 
 ## Open questions
-None.
+- Is a slower run worth a better proposal when a pool is far too tight? To stay within a few seconds for 1,000 cells, the search is cut short after 50 attempts (see below). In trials, that mattered only where nearly all cells clashed and all entries were stale, but there it left 9,900 findings in place of 2,500. Uncut runs took up to 19 s.
 
 ## Rules that must always hold
 1. Two neighbors of one cell that share an identifier on the same frequency are always reported.

@@ -22,7 +22,7 @@ Build it with `stet build`, which needs Go 1.23 or later and a C compiler. Keep 
 
 Without `--propose`, it only audits. The change file mustn't exist yet. If findings remain, the report says why.
 
-Give it every station's export. A cell that's in none is assumed to be on the air, so the cells that list it keep those entries and their own PCIs. If such cells are really retired, add `--remove-unknown`. With that option, a forgotten or empty export costs live cells their entries, and the second audit doesn't show it, so read the removals before you apply them.
+Give it every station's export. A cell that's in none is assumed to be on the air, so the cells that list it keep those entries and their own PCIs. If it's someone else's, name it in the site's plan. If such cells are really retired, add `--remove-unknown`. With that option, a forgotten or empty export costs live cells their entries, and the second audit doesn't show it, so read the removals before you apply them.
 
 | Finding | Meaning |
 |-|-|
@@ -30,7 +30,8 @@ Give it every station's export. A cell that's in none is assumed to be on the ai
 | confusion | Two or more neighbors of one cell share a PCI and a frequency. |
 | outdated | An entry's PCI or frequency isn't what its cell broadcasts. |
 | one-way | A cell lists another that doesn't list it. |
-| unknown | An entry names a cell that's in no export. |
+| unknown | An entry names a cell that's in no export, and isn't an outside cell. |
+| off-plan | An exported cell has a PCI that the plan doesn't allow. |
 
 Two cells are neighbors if either lists the other. Both a neighbor's real PCI and the one in the entry for it can clash, and the report marks the second kind "(as listed)".
 
@@ -62,6 +63,22 @@ This is the only format that's read, so a vendor's own has to be converted to it
 - Spell a cell's name the same way everywhere. A name that a wrong encoding has garbled is refused, and so are two that look the same: they differ only in invisible characters, in their kind or number of spaces, or in how an accent is stored.
 - Names that differ in case, a dash or an alphabet are different cells. So an entry that's misspelled in such a way is unknown, and `--remove-unknown` removes it.
 
+## The site's plan
+
+Add `--plan FILE`, with or without `--propose`. It has any number of pools and outside cells, in any order.
+
+    <plan>
+      <pool radio="nr" arfcn="650688" from="90" to="119"/>
+      <outside cell="Macro" radio="lte" arfcn="1300" pci="77"/>
+    </plan>
+
+- Pools give the PCIs that exported cells may have on a frequency, both ends included. They add up, and may overlap. A frequency with none allows every PCI. An off-plan cell is renumbered like a clashing one, and those in no clash come last.
+- An outside cell is someone else's, such as a public operator's. It broadcasts what the plan says and never lists yours, so an entry for it needs no way back and stops no renumbering. It can be in the clashes of the cells that list it, but has no neighbors of its own, and isn't counted among the audit's cells.
+- With any plan, a new PCI is the free, allowed one whose remainder mod 3 is shared by the fewest of the cell's neighbors on that frequency. Ties go to the least used, and then the lowest. A shared remainder is never a finding, or a reason to move.
+- A plan is read as strictly as an export. It's also refused if a `from` is above its `to`, or an outside cell is given twice or is in an export.
+
+If the pools are too small, some cells stay as they are, and so may the entries for them. When nearly every cell clashes and nearly every entry is stale as well, the search is cut short and may repair little. Widen the pools, or correct the lists first.
+
 ## The change file
 
 `<changes>` holds a `<station id>` and a `<cell id>` for each place to edit, and in those, `<set-pci>`, `<add-neighbor>`, `<update-neighbor>` and `<remove-neighbor>`. Their attributes are those of the exports, and the values that they replace have the prefix `old-`. The promises below are about the file as a whole, so make all of its changes or none.
@@ -75,12 +92,13 @@ These hold for every network, in any run that finishes. They're about the export
 Reading, from the elements that Go's decoder returns:
 
 - Each export is read, and one that's refused stops the run. One that's accepted adds exactly its cells and entries, with their stations, frequencies, PCIs and `fixed`.
-- The run stops if two cell names differ but look the same, as described above.
+- A plan that's accepted gives exactly its pools and outside cells, and none of those cells is in an export.
+- The run stops if two cell names, outside ones included, differ but look the same, as described above.
 
 The audit:
 
-- Two same-frequency neighbors of one cell that share a PCI always get a line in the report, which names all three.
-- The findings are every case of each of the five kinds, and nothing else. There are none exactly when every entry is right, has its way back and can't be taken for another.
+- Two same-frequency neighbors of one exported cell that share a PCI always get a line in the report, which names all three.
+- The findings are every case of each of the six kinds, and nothing else, so every off-plan cell is reported. There are none exactly when no cell is off-plan, and every entry is right, can't be taken for another, and has its way back unless it's for an outside cell.
 - The report has one line for each finding, which gives its kind and names its cells.
 
 A proposal:
@@ -89,9 +107,11 @@ A proposal:
 - It creates no collision or confusion that wasn't there before. An entry that was right and in no clash stays so.
 - No entry that it adds or updates is in a clash afterwards. Its PCI and frequency aren't those of the listing cell, or of another of that cell's neighbors, really or as listed.
 - A fixed cell keeps its PCI, and with `fixed="true"` its entries. No cell changes frequency.
-- It renumbers only cells that are in a clash, and none that keeps an entry for an unknown cell. It leaves a network with no findings alone.
-- It leaves a cell's PCI in a clash only if that's fixed, a `fixed="true"` cell lists it, it lists an unknown cell, or every other PCI is taken nearby.
-- An entry for an exported cell is never removed or made wrong, and a new entry is only ever the way back of an old one.
+- Every new PCI is one that the plan allows.
+- It never changes an outside cell, or removes an entry for one.
+- It renumbers only cells that are in a clash or off-plan, and none that keeps an entry for an unknown cell. It leaves a network with no findings alone.
+- It leaves a cell's PCI in a clash or off-plan only if that's fixed, it's an outside cell, a `fixed="true"` cell lists it, it lists an unknown cell, or every other allowed PCI is taken nearby.
+- An entry for an exported or outside cell is never removed or made wrong, and a new entry is only ever the way back of an old one.
 - An outdated or missing entry is left only in a fixed list, or where the right entry would clash, and "Why they remain" has a line that says which. With the PCIs that it ends with, no more entries could be repaired, even several at once.
 - An entry for an unknown cell is never rewritten. It's removed exactly if you give `--remove-unknown` and its list isn't fixed.
 
@@ -109,10 +129,10 @@ The Go code runs in a sandbox, with no access to your files or the network. Look
 
 ## What's only tested
 
-Besides hand-written cases, the whole command is run on generated networks. Its change file is applied, and its report is compared with a plain model's. test/round_trip.py does much the same for 4,900 cells, with another XML library and an audit of its own.
+Besides hand-written cases, the whole command is run on generated networks, with and without plans. Its change file is applied, and its report is compared with a plain model's. test/round_trip.py does much the same for 4,900 cells and no plan, with another XML library and an audit of its own. test/tight_pool.py checks the time and the changes for 1,000 cells in too small a pool.
 
-- The Go code, which turns XML into elements and back. Which exports are accepted, which names are garbled or look the same, and that all the exports go into one network.
-- The rest of each line's wording, such as "add" or "update", the PCIs in an outdated entry's line and "(as listed)". The counts of cells and entries, and the rest of "Why they remain": the lines on PCIs and unknown entries, their order, and that there are no others.
+- The Go code, which turns XML into elements and back. Which exports and plans are accepted, which names are garbled or look the same, and that all the exports go into one network.
+- The rest of each line's wording, such as "add" or "update", the PCIs in an outdated or off-plan line and "(as listed)". The counts of cells and entries, and the rest of "Why they remain": the lines on PCIs and unknown entries, their order, and that there are no others.
 - That no finding or change is given twice, and that the order of the exports doesn't matter.
 - That a run finishes, and that the change file is whole or absent after a crash.
-- Which cell of a clash moves, and which free PCI it gets.
+- Which cell of a clash moves, in what order cells move, and which free PCI each gets, including the rule on remainders mod 3.
