@@ -236,7 +236,6 @@ pub proof fn no_repair_left_means_mended(network: Network) {
     }
   } by {
     spec alone: [Link] = [link]
-    prove alone.has(link)
     prove not can_repair_together(network, alone)  // So something is in this one entry's way.
   }
 }

@@ -68,6 +68,7 @@ fn settle(edit network: Network) {
   claim every id: CellId { not can_resolve(network, id) }
 
   loop {
+    // The rounds so far add up to one safe change.
     invariant is_safe_change(old network, network)
       and writes_only_working_entries(old network, network)
     invariant every link: Link {
@@ -149,18 +150,7 @@ fn colliding(network: Network) -> List<(CellId, Signal)> {
   }
 
   found = clashes.collisions(network).keys()
-  members =
-    found.map(pair => (pair.first, pair.signal)) + found.map(pair => (pair.second, pair.signal))
-  prove every id: CellId, other: CellId, signal: Signal {
-    if collides(network, id, other, signal) {
-      members.has((id, signal)) and members.has((other, signal))
-    }
-  } by {
-    prove found.has(Collision { first: id, second: other, signal })
-      or found.has(Collision { first: other, second: id, signal })
-  }
-
-  members
+  found.map(pair => (pair.first, pair.signal)) + found.map(pair => (pair.second, pair.signal))
 }
 
 // Returns the neighbors in each confusion, with the signal that they share.
