@@ -1,7 +1,9 @@
 # Notes
 
 ## Open questions
-- Is a slower run worth a better proposal when a pool is far too tight? To stay within a few seconds for 1,000 cells, the search is cut short after 50 attempts (see below). In trials, that mattered only where nearly all cells clashed and all entries were stale, but there it left 9,900 findings in place of 2,500. Uncut runs took up to 19 s.
+- Should `--retire` ever override rules 5, 6 and 12? The ticket asks for every entry for the named cell to go, but doesn't name those rules, so they're kept:
+  - A `fixed="true"` cell keeps its entry for a retired cell, and the report says so. The other lists lose theirs.
+  - Naming a cell that's still in an export, or is an outside cell, stops the run with exit code 2. Take it out of the export or the plan first.
 
 ## Rules that must always hold
 1. Two neighbors of one cell that share an identifier on the same frequency are always reported.
@@ -9,7 +11,7 @@
 3. When a cell gets a new identifier, every entry that refers to it gets it too.
 4. A proposal creates no new clash, and no entry that it adds or updates is in a clash afterwards.
 5. A fixed cell is never changed.
-6. A proposal never takes away a cart's way to a cell that exists. So a cell that keeps an entry for an unknown cell keeps its PCI, and such an entry is never rewritten, or removed without `--remove-unknown`.
+6. A proposal never takes away a cart's way to a cell that exists. So a cell that keeps an entry for an unknown cell keeps its PCI, and such an entry is never rewritten. Without `--remove-unknown`, no entry is removed unless `--retire` named its cell.
 7. The change file holds exactly the changes that were audited, and no export is overwritten.
 8. A proposal renumbers only cells that are in a clash or off-plan, and links only cells that were neighbors already.
 9. An outdated or missing entry is left only in a fixed list, or where the right entry would clash, and the report says which.
@@ -18,6 +20,8 @@
 12. A proposal never changes an outside cell, or removes an entry for one.
 
 ## Other rules
+- The entries for retired cells are removed first, and the rest is worked out as if they had never been there. One that stays in a fixed list counts like any other unknown entry.
+- The names given to `--retire` are checked after the exports and the plan, and before anything is printed. The error gives every name that's refused, in sorted order. A name that only fixed lists give is accepted.
 - Lists are mended before any cell is renumbered, so a clash that only a stale entry causes costs no new PCI, unless that entry has to stay.
 - If a repair needed a cell to move, and it finds no free PCI, the proposal is worked out again, expecting only the cells that did move to move. An entry that's held back then can cause a move, even if it's repaired in the end.
 - After 50 such attempts, no cell on a frequency with a pool is expected to move. Those cells still move where they can, and their entries are then repaired.
