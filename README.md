@@ -77,7 +77,7 @@ Add `--plan FILE`, with or without `--propose`. It has any number of pools and o
 - With any plan, a new PCI is the free, allowed one whose remainder mod 3 is shared by the fewest of the cell's neighbors on that frequency. Ties go to the least used, and then the lowest. A shared remainder is never a finding, or a reason to move.
 - A plan is read as strictly as an export. It's also refused if a `from` is above its `to`, or an outside cell is given twice or is in an export.
 
-If the pools are too small, some cells stay as they are, and so may the entries for them. When nearly every cell clashes and nearly every entry is stale as well, the search is cut short and may repair little. Widen the pools, or correct the lists first.
+If the pools are too small, some cells stay as they are, and so may the entries for them. A proposal starts over when a repair needed a cell to move and that cell finds no free PCI. After 50 such attempts the search is cut short: repairs no longer count on a move on any frequency that has a pool. When nearly every cell clashes and nearly every entry is stale as well, it may then repair little. Widen the pools, or correct the lists first.
 
 ## The change file
 
