@@ -127,19 +127,22 @@ pub proof fn clear_repairs_work(
   claim writes_only_working_entries(before, after)
 }
 
-// Removes the entries for unknown cells, from every list that isn't fixed.
-pub fn remove_unknown(edit network: Network) {
+// Removes the entries for all unknown cells, or just the retired ones, from every list that isn't
+// fixed.
+pub fn remove_unknown(edit network: Network, all: Bool, retired: Set<CellId>) {
   claim is_safe_change(old network, network)
   claim identical(network.cells, old network.cells)
   claim every link: Link {
-    if network.is_known(link.to) or network.is_list_fixed(link.from) {
+    if network.is_known(link.to)
+        or network.is_list_fixed(link.from)
+        or not (all or retired.has(link.to)) {
       network.entries.get(link) == (old network).entries.get(link)
     } else {
       not network.entries.has(link)
     }
   }
 
-  unknown = audit.unknown_entries(network)
+  unknown = audit.unknown_entries(network).filter(link => all or retired.has(link.to))
   for done, link in unknown {
     invariant every other: Link {
       if unknown[..done].has(other) and not network.is_list_fixed(other.from) {

@@ -198,6 +198,20 @@ pub fn changes_section(before: Network, after: Network) -> Text {
 
 fn has_fixed_list(network: Network, id: Str) -> Bool { network.cells.get(id)?.fixed == :everything }
 
+// Builds the network again, as if only fixed lists had ever had entries for the retired cells. An
+// exported or outside cell can't be retired.
+pub fn without_retired(network: Network, retired: Set<Text>) -> Network {
+  var rebuilt = Network.new()
+  if network.plan is some(plan) { rebuilt.set_plan(plan) }
+  for id, cell in network.cells { rebuilt.put_cell(id, cell) }
+  for link, listed in network.entries {
+    is_retired = retired.has(link.to) and broadcast(network, link.to) is none
+    if not is_retired or has_fixed_list(network, link.from) { rebuilt.put_entry(link, listed) }
+  }
+
+  rebuilt
+}
+
 // A generated network runs out of PCIs only in a pool, so a cell stays only for these reasons.
 fn reason_to_keep_pci(network: Network, id: Str) -> Text {
   if outside_signal(network, id) is not none { return "it's an outside cell" }

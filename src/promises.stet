@@ -167,9 +167,15 @@ pub spec fn can_repair_together(network: Network, links: [Link]) -> Bool {
 }
 
 // An entry for an unknown cell goes exactly if that was asked for, and its list may change.
-pub spec fn removes_unknown_on_request(before: Network, after: Network, is_asked: Bool) -> Bool {
+pub spec fn removes_unknown_on_request(
+  before: Network,
+  after: Network,
+  all: Bool,
+  retired: Set<CellId>,
+) -> Bool {
   every link: Link {
     if is_unknown(before, link) {
+      is_asked = all or retired.has(link.to)
       after.entries.has(link) == (not is_asked or before.is_list_fixed(link.from))
     }
   }

@@ -8,12 +8,16 @@ import ./repair { repair }
 
 pub data Proposal { changes: List<Change>, after: Network, remaining: Findings }
 
-pub fn propose(before: Network, remove_unknown: Bool = false) -> Proposal {
+pub fn propose(
+  before: Network,
+  remove_unknown: Bool = false,
+  retired: Set<CellId> = Set(),
+) -> Proposal {
   claim is_safe_change(before, result.after)
   claim promises.writes_only_working_entries(before, result.after)
   claim promises.leaves_no_repair(result.after)
   claim are_lists_mended(result.after) by { promises.no_repair_left_means_mended(result.after) }
-  claim removes_unknown_on_request(before, result.after, remove_unknown)
+  claim removes_unknown_on_request(before, result.after, remove_unknown, retired)
   claim every id: CellId { not can_resolve(result.after, id) }
   claim result.changes == changes.between(before, result.after)
   claim result.remaining == audit(result.after)
@@ -50,12 +54,13 @@ pub fn propose(before: Network, remove_unknown: Bool = false) -> Proposal {
     promises.safe_changes_strand_no_cart(before, result.after)
   }
 
-  claim remove_unknown or every link, _ in before.entries { result.after.entries.has(link) }
+  claim remove_unknown
+    or every link, _ in before.entries { result.after.entries.has(link) or retired.has(link.to) }
   claim if is_sound(before) { result.changes.is_empty() and is_sound(result.after) } by {
     promises.safe_changes_leave_sound_networks(before, result.after)
     if result.changes.first() is some(change) { prove is_difference(before, result.after, change) }
   }
 
-  after = repair(before, remove_unknown)
+  after = repair(before, remove_unknown, retired)
   Proposal { changes: changes.between(before, after), remaining: audit(after), after }
 }

@@ -43,6 +43,48 @@ test "cells next to an unknown cell move only if it's removed" {
   expect repair(network, remove_unknown: true) == sketch("a=1 b=0 a-b")
 }
 
+test "every entry for a retired cell goes, whatever it gives, and other unknown entries stay" {
+  kept = "a=0 b=1 c=2 a-b b>lost=7"
+  var before = sketch("{kept} a>gone=7 b>gone=8")
+  before.put_entry(Link { from: "c", to: "gone" }, Signal { radio: :lte, arfcn: 2, pci: 9 })
+  expect repair(before, retired: Set.of(["gone"])) == sketch(kept)
+}
+
+test "an entry for a retired cell stops no move, holds no PCI and blocks no repair" {
+  (before, after) = each(
+    ("a=0 b=0* a-b a>gone=7", "a=1 b=0* a-b"),
+    ("a=0 b=0* a-b b>gone=1", "a=1 b=0* a-b"),
+    ("a=0 b=0* far=9 a-b far>gone=1", "a=1 b=0* far=9 a-b"),
+    ("h=1 b=5* h>gone=5 b>h", "h=1 b=5* h-b"),
+    ("a=0 b=0 a>gone=7 b>gone=7", "a=0 b=0"),
+  )
+  expect repair(sketch(before), retired: Set.of(["gone"])) == sketch(after)
+}
+
+test "a fixed list keeps its entry for a retired cell, and that entry still holds its PCI" {
+  links = "a-b a>k k>gone=1"
+  expect repair(sketch("a=0 b=0* k=9! {links} a>gone=1"), retired: Set.of(["gone"]))
+    == sketch("a=2 b=0* k=9! {links}")
+}
+
+test "an exported or outside cell loses no entry, even if it's named as retired" {
+  network = sketch("a=0 b=1 m=2^ a-b a>m")
+  expect repair(network, retired: Set.of(["b", "m"])) == network
+}
+
+test "a repair goes on as if the entries for retired cells had never been there" (
+  drawn: DrawnNetwork,
+  hub: DrawnHub,
+  plan: DrawnPlan,
+  remove_unknown: Bool,
+) {
+  retired = Set.of(each("gone", "lost", "gone lost").words().map(name => "{name}"))
+  for before in [drawn.build(), drawn.build(plan), hub.build(), hub.build(plan)] {
+    expect repair(before, remove_unknown, retired)
+      == repair(model.without_retired(before, retired), remove_unknown)
+  }
+}
+
 test "an entry for an outside cell is repaired, never removed, and stops no move" {
   expect repair(sketch("a=1 m=1^ a>m=7"), remove_unknown: each(false, true))
     == sketch("a=0 m=1^ a>m")
