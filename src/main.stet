@@ -1,4 +1,4 @@
-// cell-audit [--plan FILE] [--propose FILE [--remove-unknown]] EXPORT...
+// cell-audit [--plan FILE] [--propose FILE [--remove-unknown] [--retire CELL]...] EXPORT...
 import cli
 import io
 import system
@@ -6,10 +6,11 @@ import ./audit { audit, is_sound }
 import ./change_file
 import ./exports
 import ./names
-import ./network { Network }
+import ./network { CellId, Network }
 import ./plan_file
 import ./proposal { propose }
 import ./report
+import ./retirement { can_retire }
 
 // No file is ever replaced. That matters for `--propose *.xml`, where the shell would make the
 // first export the change file.
@@ -24,12 +25,14 @@ data Options {
   plan: cli.File?,          // the site's pools of PCIs, and the cells that are someone else's
   propose: cli.File?,       // write a new change file, and audit the changed configuration
   remove_unknown: Bool,     // also propose removing the entries for cells that are in no export
+  retire: List<CellId>,     // also propose removing the entries for this cell (may be repeated)
 }
   where exports.size > 0, "name at least one export",
-    propose is not none or not remove_unknown, "--remove-unknown needs --propose"
+    propose is not none or not remove_unknown, "--remove-unknown needs --propose",
+    propose is not none or retire.is_empty(), "--retire needs --propose"
 
 Options is cli.Cli {
-  exports as "EXPORT", plan as "--plan FILE", propose as "--propose FILE"
+  exports as "EXPORT", plan as "--plan FILE", propose as "--propose FILE", retire as "--retire CELL"
 }
 
 table Outcome | exit_code: u8 {
@@ -110,7 +113,7 @@ fn print(text: Str) {
 
 fn run(options: Options, network: Network) -> Outcome {
   spec first_report = report.of_audit(network, audit(network))
-  spec proposed = propose(network, options.remove_unknown)
+  spec proposed = propose(network, options.remove_unknown, Set.of(options.retire))
 
   // Nothing is saved but the change file for the proposal that the user asked for.
   claim if options.propose is none { io.save_new never called }
@@ -120,6 +123,18 @@ fn run(options: Options, network: Network) -> Outcome {
       and any change_file.render(rendered, changes) returned xml {
         contents == xml.bytes and identical(rendered, network) and changes == proposed.changes
       }
+  }
+
+  // Without --remove-unknown, no entry is removed unless the user named its cell.
+  claim before change_file.render(_, changes) {
+    options.remove_unknown or every change in changes {
+      if change is :entry(link, _, none) { options.retire.has(link.to) }
+    }
+  }
+
+  // A name that can't be retired stops the run, with no report and no change file.
+  claim if any id in options.retire { not can_retire(network, id) } {
+    fails and io.write_stdout never called and io.save_new never called
   }
 
   // A run that ends well has saved it, and has printed the reports and no more.
@@ -139,10 +154,14 @@ fn run(options: Options, network: Network) -> Outcome {
       }
   }
 
+  retired = Set.of(options.retire)
+  problems = retirement.problems(network, retired)
+  if not problems.is_empty() { fail Failure { message: problems.join("; ") } }
+
   findings = audit(network)
   print(report.of_audit(network, findings))
   if options.propose is some(file) {
-    proposal = propose(network, options.remove_unknown)
+    proposal = propose(network, options.remove_unknown, retired)
     io.save_new(file.path(), change_file.render(network, proposal.changes)) catch e {
       fail Failure { message: "can't write the change file: {e.unquoted()}" }
     }

@@ -459,16 +459,17 @@ test "an entry is added if --remove-unknown ends its clash" with scenarios {
 }
 
 // Expects this report, and a change file that holds just the changes in it.
-fn expect_with_plan(flags: Str, station: Str, plan: Str, exit_code: u8, stdout: Str) {
+fn expect_report(flags: Str, station: Str, plan: Str?, exit_code: u8, stdout: Str) {
   scenarios.run(main, autostart: false, () => {
     scenarios.write_file("hall.xml", station)
-    scenarios.write_file("plan.xml", plan)
-    expect run_command("--plan plan.xml {flags} hall.xml") == CommandResult { exit_code, stdout }
+    if plan is some(xml) { scenarios.write_file("plan.xml", xml) }
+    plan_flag = if plan is none { "" } else { "--plan plan.xml" }
+    expect run_command("{plan_flag} {flags} hall.xml") == CommandResult { exit_code, stdout }
     if flags.is_empty() { return }
 
     var before = Network.new()
     exports.add_export(edit before, station)
-    before.set_plan(plan_file.read_plan(before, plan).plan)
+    if plan is some(xml) { before.set_plan(plan_file.read_plan(before, xml).plan) }
     after = operator.apply(before, read_file("out") else panic("no change file"))
     expect stdout.contains(model.changes_section(before, after) + "\n")
   })
@@ -491,7 +492,7 @@ test "cells that list an outside cell can audit clean" with scenarios {
       <outside cell="Macro" radio="lte" arfcn="1300" pci="77"/>
     </plan>
     """
-  expect_with_plan("", station, plan, 0, """
+  expect_report("", station, plan, 0, """
     Audit of 2 cells and 2 neighbor entries: 0 findings
 
     """)
@@ -522,7 +523,7 @@ test "an entry for an outside cell is kept and repaired, and stops no move" with
       <outside cell="Macro" radio="lte" arfcn="1300" pci="77"/>
     </plan>
     """
-  expect_with_plan("--propose out --remove-unknown", station, plan, 1, """
+  expect_report("--propose out --remove-unknown", station, plan, 1, """
     Audit of 3 cells and 8 neighbor entries: 3 findings
       confusion: H's neighbors A and B share PCI 91 on NR 650688
       outdated: B lists Macro with PCI 70 on LTE 1300, but it has PCI 77 on LTE 1300
@@ -564,7 +565,7 @@ test "a new PCI avoids the remainders of the neighbors on its frequency" with sc
       <pool radio="nr" arfcn="650688" from="90" to="94"/>
     </plan>
     """
-  expect_with_plan("--propose out", station, plan, 1, """
+  expect_report("--propose out", station, plan, 1, """
     Audit of 5 cells and 6 neighbor entries: 1 finding
       collision: neighbors A and B share PCI 90 on NR 650688
 
@@ -605,7 +606,7 @@ test "off-plan cells move last, unless they're fixed" with scenarios {
       <pool radio="nr" arfcn="650688" from="100" to="101"/>
     </plan>
     """
-  expect_with_plan("--propose out", station, plan, 3, """
+  expect_report("--propose out", station, plan, 3, """
     Audit of 7 cells and 4 neighbor entries: 3 findings
       collision: neighbors Y and Z share PCI 90 on NR 650688
       off-plan: A has PCI 89 on NR 650688, which is in no pool
@@ -650,7 +651,7 @@ test "cells stay if their pools have no free PCI" with scenarios {
       <pool radio="nr" arfcn="650688" from="90" to="91"/>
     </plan>
     """
-  expect_with_plan("--propose out", station, plan, 3, """
+  expect_report("--propose out", station, plan, 3, """
     Audit of 4 cells and 6 neighbor entries: 2 findings
       confusion: H's neighbors A and B share PCI 91 on NR 650688
       off-plan: X has PCI 5 on NR 650688, which is in no pool
@@ -690,7 +691,7 @@ test "an outside cell can be in a clash, and uses its PCI even if nobody lists i
       <outside cell="Yard" radio="nr" arfcn="650688" pci="0"/>
     </plan>
     """
-  expect_with_plan("--propose out", station, plan, 3, """
+  expect_report("--propose out", station, plan, 3, """
     Audit of 3 cells and 4 neighbor entries: 2 findings
       collision: neighbors A and Mast share PCI 30 on NR 650688
       confusion: H's neighbors B and Mast share PCI 30 on NR 650688
@@ -707,4 +708,224 @@ test "an outside cell can be in a clash, and uses its PCI even if nobody lists i
       Mast keeps its PCI, because it's an outside cell
 
     """)
+}
+
+const lists_old_and_yard = """
+  <station id="Hall">
+    <cell id="A" radio="nr" arfcn="650688" pci="1">
+      <neighbor cell="B" radio="nr" arfcn="650688" pci="2"/>
+      <neighbor cell="Old" radio="nr" arfcn="650688" pci="7"/>
+    </cell>
+    <cell id="B" radio="nr" arfcn="650688" pci="2">
+      <neighbor cell="A" radio="nr" arfcn="650688" pci="1"/>
+      <neighbor cell="Old" radio="nr" arfcn="650688" pci="7"/>
+      <neighbor cell="Yard" radio="nr" arfcn="650688" pci="8"/>
+    </cell>
+  </station>
+  """
+
+test "a retired cell's entries go, and another unknown cell's stay" with scenarios {
+  expect_report("--propose out --retire Old", lists_old_and_yard, none, 3, """
+    Audit of 2 cells and 5 neighbor entries: 3 findings
+      unknown: A lists Old, which is in no export
+      unknown: B lists Old, which is in no export
+      unknown: B lists Yard, which is in no export
+
+    Proposal: 2 changes
+      A: remove the entry for Old
+      B: remove the entry for Old
+
+    Audit after the changes: 1 finding
+      unknown: B lists Yard, which is in no export
+
+    Why they remain:
+      B keeps its unknown entries: add the missing exports, or use --remove-unknown
+
+    """)
+}
+
+test "a cell that listed a retired cell can move, even to its PCI" with scenarios {
+  station = """
+    <station id="Hall">
+      <cell id="A" radio="nr" arfcn="650688" pci="5">
+        <neighbor cell="B" radio="nr" arfcn="650688" pci="5"/>
+        <neighbor cell="Old" radio="nr" arfcn="650688" pci="0"/>
+      </cell>
+      <cell id="B" radio="nr" arfcn="650688" pci="5" fixed="pci">
+        <neighbor cell="A" radio="nr" arfcn="650688" pci="5"/>
+      </cell>
+    </station>
+    """
+  expect_report("--propose out --retire Old", station, none, 1, """
+    Audit of 2 cells and 3 neighbor entries: 2 findings
+      collision: neighbors A and B share PCI 5 on NR 650688
+      unknown: A lists Old, which is in no export
+
+    Proposal: 3 changes
+      A: change its PCI from 5 to 0
+      A: remove the entry for Old
+      B: update the entry for A to PCI 0 on NR 650688
+
+    Audit after the changes: 0 findings
+
+    """)
+}
+
+test "a cell that lists another unknown cell still keeps its PCI" with scenarios {
+  station = """
+    <station id="Hall">
+      <cell id="A" radio="nr" arfcn="650688" pci="5">
+        <neighbor cell="B" radio="nr" arfcn="650688" pci="5"/>
+        <neighbor cell="Old" radio="nr" arfcn="650688" pci="7"/>
+        <neighbor cell="Yard" radio="nr" arfcn="650688" pci="8"/>
+      </cell>
+      <cell id="B" radio="nr" arfcn="650688" pci="5" fixed="pci">
+        <neighbor cell="A" radio="nr" arfcn="650688" pci="5"/>
+      </cell>
+    </station>
+    """
+  expect_report("--propose out --retire Old", station, none, 3, """
+    Audit of 2 cells and 4 neighbor entries: 3 findings
+      collision: neighbors A and B share PCI 5 on NR 650688
+      unknown: A lists Old, which is in no export
+      unknown: A lists Yard, which is in no export
+
+    Proposal: 1 change
+      A: remove the entry for Old
+
+    Audit after the changes: 2 findings
+      collision: neighbors A and B share PCI 5 on NR 650688
+      unknown: A lists Yard, which is in no export
+
+    Why they remain:
+      A keeps its PCI, because the unknown cell Yard may list it
+      B keeps its PCI, because it's fixed
+      A keeps its unknown entries: add the missing exports, or use --remove-unknown
+
+    """)
+}
+
+test "all unknown entries go if each cell is named, or with --remove-unknown" with scenarios {
+  flags = each(
+    "--retire Yard --retire Old --retire Yard",
+    "--retire Old --retire Yard",
+    "--remove-unknown --retire Old",
+  )
+  expect_report("--propose out {flags}", lists_old_and_yard, none, 1, """
+    Audit of 2 cells and 5 neighbor entries: 3 findings
+      unknown: A lists Old, which is in no export
+      unknown: B lists Old, which is in no export
+      unknown: B lists Yard, which is in no export
+
+    Proposal: 3 changes
+      A: remove the entry for Old
+      B: remove the entry for Old
+      B: remove the entry for Yard
+
+    Audit after the changes: 0 findings
+
+    """)
+}
+
+test "a cell can be retired under a plan" with scenarios {
+  station = """
+    <station id="Hall">
+      <cell id="A" radio="nr" arfcn="650688" pci="89">
+        <neighbor cell="B" radio="nr" arfcn="650688" pci="91"/>
+        <neighbor cell="Macro" radio="lte" arfcn="1300" pci="77"/>
+        <neighbor cell="Old" radio="nr" arfcn="650688" pci="93"/>
+      </cell>
+      <cell id="B" radio="nr" arfcn="650688" pci="91">
+        <neighbor cell="A" radio="nr" arfcn="650688" pci="89"/>
+        <neighbor cell="Old" radio="nr" arfcn="650688" pci="92"/>
+      </cell>
+      <cell id="C" radio="nr" arfcn="650688" pci="92" fixed="pci">
+        <neighbor cell="B" radio="nr" arfcn="650688" pci="91"/>
+        <neighbor cell="Yard" radio="nr" arfcn="650688" pci="95"/>
+      </cell>
+    </station>
+    """
+  plan = """
+    <plan>
+      <pool radio="nr" arfcn="650688" from="90" to="119"/>
+      <outside cell="Macro" radio="lte" arfcn="1300" pci="77"/>
+    </plan>
+    """
+  expect_report("--propose out --retire Old", station, plan, 3, """
+    Audit of 3 cells and 7 neighbor entries: 6 findings
+      confusion: B's neighbors C and Old (as listed) share PCI 92 on NR 650688
+      one-way: C lists B, but B doesn't list C
+      unknown: A lists Old, which is in no export
+      unknown: B lists Old, which is in no export
+      unknown: C lists Yard, which is in no export
+      off-plan: A has PCI 89 on NR 650688, which is in no pool
+
+    Proposal: 5 changes
+      A: change its PCI from 89 to 90
+      A: remove the entry for Old
+      B: update the entry for A to PCI 90 on NR 650688
+      B: add an entry for C with PCI 92 on NR 650688
+      B: remove the entry for Old
+
+    Audit after the changes: 1 finding
+      unknown: C lists Yard, which is in no export
+
+    Why they remain:
+      C keeps its unknown entries: add the missing exports, or use --remove-unknown
+
+    """)
+}
+
+test "a fixed list keeps its entry for a retired cell, and the report says why" with scenarios {
+  expect_proposal(
+    "A=1 K=2! A>Old=7 K>Old=7",
+    "A=1 K=2! K>Old=7",
+    3,
+    """
+      Audit of 2 cells and 2 neighbor entries: 2 findings
+        unknown: A lists Old, which is in no export
+        unknown: K lists Old, which is in no export
+
+      Proposal: 1 change
+        A: remove the entry for Old
+
+      Audit after the changes: 1 finding
+        unknown: K lists Old, which is in no export
+
+      Why they remain:
+        K keeps its neighbor list, because it's fixed
+
+      """,
+    flag: "--retire Old",
+  )
+}
+
+test "a name that can't be retired stops the run, with no report or change file" with scenarios {
+  (typo, exported) = (
+    `can't retire "yard": no entry gives that name`,
+    `can't retire "B": it's still in station Hall's export`,
+  )
+  (flags, message) = each(
+    ("--retire Old --retire yard", typo),
+    ("--remove-unknown --retire yard --retire yard", typo),
+    ("--retire B", exported),
+    ("--retire yard --retire B", "{exported}; {typo}"),
+    ("--plan plan.xml --retire Yard", `can't retire "Yard": it's an outside cell in the plan`),
+  )
+  with_tool(() => {
+    scenarios.write_file("hall.xml", lists_old_and_yard)
+    scenarios.write_file("plan.xml", "<plan>{outside("Yard")}</plan>")
+    expect run_command("--propose out {flags} hall.xml") == refusal(message)
+    expect read_file("out") is none
+  })
+}
+
+test "--retire needs --propose, and is in the help" with scenarios {
+  with_tool(() => {
+    scenarios.write_file("hall.xml", lists_old_and_yard)
+    ran = run_command("--retire Old hall.xml")
+    expect ran.exit_code == 2 and ran.stdout.is_empty()
+    expect ran.stderr.contains("--retire needs --propose")
+    expect run_command("--help").stdout.contains("--retire CELL")
+  })
 }
