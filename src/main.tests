@@ -182,7 +182,12 @@ fn write_exports(network: Network) -> List<Text> {
   })
 }
 
-fn expect_as_the_model(drawn: DrawnNetwork, plan: DrawnPlan?, remove_unknown: Bool) {
+fn expect_as_the_model(
+  drawn: DrawnNetwork,
+  plan: DrawnPlan?,
+  remove_unknown: Bool,
+  retired: [Text] = [],
+) {
   scenarios.run(main, autostart: false, () => {
     before = drawn.build(plan)
     var files = write_exports(before)
@@ -197,9 +202,16 @@ fn expect_as_the_model(drawn: DrawnNetwork, plan: DrawnPlan?, remove_unknown: Bo
       == CommandResult { exit_code: first_code, stdout: first_report }
 
     flag = if remove_unknown { "--remove-unknown" } else { "" }
+    files.append(retired.map(id => "--retire {id}"))
     ran = run_command("--propose one {flag} {files.join(" ")}")
+    if not retired.all(id => model.can_retire(before, id)) {
+      expect ran.exit_code == 2 and ran.stdout.is_empty() and read_file("one") is none
+      expect retired.all(id => ran.stderr.contains("\"{id}\"") != model.can_retire(before, id))
+      return
+    }
+
     after = operator.apply(before, read_file("one") else panic("no change file"))
-    expect after == propose(before, remove_unknown).after
+    expect after == propose(model.without_retired(before, Set.of(retired)), remove_unknown).after
     expect ran == CommandResult {
       exit_code: if model.finding_lines(after).is_empty() { first_code } else { 3 },
       stdout: "{first_report}\n{model.proposal_report(before, after)}",
@@ -223,6 +235,15 @@ test "they're the model's with a plan too" (
   remove_unknown: Bool,
 ) with scenarios {
   expect_as_the_model(drawn, plan, remove_unknown)
+}
+
+test "they're the model's with retired cells too" (
+  drawn: DrawnNetwork,
+  plan: DrawnPlan?,
+  remove_unknown: Bool,
+) with scenarios {
+  retired = each("gone", "lost gone lost", "gone a").words().map(name => "{name}")
+  expect_as_the_model(drawn, plan, remove_unknown, retired)
 }
 
 fn outside(name: Str) -> Text { "<outside cell='{name}' radio='nr' arfcn='1' pci='9'/>" }

@@ -198,6 +198,10 @@ pub fn changes_section(before: Network, after: Network) -> Text {
 
 fn has_fixed_list(network: Network, id: Str) -> Bool { network.cells.get(id)?.fixed == :everything }
 
+pub fn can_retire(network: Network, id: Str) -> Bool {
+  broadcast(network, id) is none and network.entries.any((link, _) => link.to == id)
+}
+
 // Builds the network again, as if only fixed lists had ever had entries for the retired cells. An
 // exported or outside cell can't be retired.
 pub fn without_retired(network: Network, retired: Set<Text>) -> Network {

@@ -36,7 +36,8 @@ def make_factory():
                 if rng.random() < 0.03:
                     entry.set("pci", str(rng.randrange(12)))
         if rng.random() < 0.02:
-            ET.SubElement(cell, "neighbor", cell="retired", radio="nr", arfcn="1", pci="3")
+            unknown = "retired" if column % 2 else "unexported"
+            ET.SubElement(cell, "neighbor", cell=unknown, radio="nr", arfcn="1", pci="3")
     return stations
 
 
@@ -134,7 +135,7 @@ def check_reported(cells, findings):
         assert center in (a, b) or any({a, b} <= words for words in groups[center])
 
 
-def check_lists(before, after, remove_unknown, reasons):
+def check_lists(before, after, removed, reasons):
     """Checks that each list that isn't fixed has its neighbors and no other cells. An entry is up
     to date unless that would clash, and then it's as it was and the report ends with the reason."""
     was, now = entries_of(before), entries_of(after)
@@ -156,7 +157,7 @@ def check_lists(before, after, remove_unknown, reasons):
                     left_out[link] = "keeps its outdated entry for {}, because the right one"
                 else:
                     left_out[link] = "gets no entry for {}, because it"
-        elif not remove_unknown:
+        elif other not in removed:
             wanted[name, other] = listed
             assert signal(after[name]) == signal(before[name])
 
@@ -183,7 +184,10 @@ def check_rules(before, after):
 
 
 factory = make_factory()
-for path, options in [("kept.xml", []), ("removed.xml", ["--remove-unknown"])]:
+for path, options, removed in [
+        ("kept.xml", [], set()),
+        ("retired.xml", ["--retire", "retired"], {"retired"}),
+        ("removed.xml", ["--remove-unknown"], {"retired", "unexported"})]:
     code, (findings, proposed, remaining, reasons) = run(factory, "--propose", path, *options)
     assert code == 3
     check_reported(cells_of(factory), findings)
@@ -193,6 +197,6 @@ for path, options in [("kept.xml", []), ("removed.xml", ["--remove-unknown"])]:
     assert len(changes.findall("station/cell/*")) == len(proposed)
     apply(changes, changed)
     check_rules(cells_of(factory), cells_of(changed))
-    check_lists(cells_of(factory), cells_of(changed), bool(options), reasons)
+    check_lists(cells_of(factory), cells_of(changed), removed, reasons)
     check_reported(cells_of(changed), remaining)
     assert run(changed) == (1, [remaining])
