@@ -162,6 +162,7 @@ fn run(options: Options, network: Network) -> Outcome {
   print(report.of_audit(network, findings))
   if options.propose is some(file) {
     proposal = propose(network, options.remove_unknown, retired)
+    prove identical(proposal, proposed)  // This step keeps the proof quick.
     io.save_new(file.path(), change_file.render(network, proposal.changes)) catch e {
       fail Failure { message: "can't write the change file: {e.unquoted()}" }
     }
