@@ -22,7 +22,7 @@ Build it with `stet build`, which needs Go 1.23 or later and a C compiler. Keep 
 
 Without `--propose`, it only audits. The change file mustn't exist yet. If findings remain, the report says why.
 
-Give it every station's export. A cell that's in none is assumed to be on the air, so the cells that list it keep those entries and their own PCIs. If it's someone else's, name it in the site's plan. If such cells are really retired, add `--remove-unknown`. With that option, a forgotten or empty export costs live cells their entries, and the second audit doesn't show it, so read the removals before you apply them.
+Give it every station's export. A cell that's in none is assumed to be on the air, so the cells that list it keep those entries and their own PCIs. If it's someone else's, name it in the site's plan. If you've taken it down, name it with `--retire` (see below). If all such cells are gone, add `--remove-unknown`. With that option, a forgotten or empty export costs live cells their entries, and the second audit doesn't show it, so read the removals before you apply them.
 
 | Finding | Meaning |
 |-|-|
@@ -45,6 +45,18 @@ So of two missing entries that would share a PCI, neither is added. An entry tha
 The search for new PCIs is greedy. It may renumber more cells than necessary, or leave a clash that a complete new plan would avoid.
 
 It exits with 0 if nothing was found, 1 if there are findings, 2 for bad arguments or files, and 3 if findings remain after the proposal.
+
+## Retiring a cell
+
+Add `--retire CELL` to `--propose`, once for each cell that you've taken down, with or without a plan.
+
+    $ tmp/main --propose changes.xml --retire Old --retire "Dock 2" exports/*.xml
+
+The first audit still reports the entries for those cells. The proposal removes them, whatever PCI or frequency they give, and goes on as if they had never been there. Entries for other unknown cells stay, unless you add `--remove-unknown` too.
+
+- A `fixed="true"` cell keeps its entry, which still holds its PCI, and the report says that its list is fixed.
+- Names are compared exactly. One that no entry gives stops the run, with exit code 2, no report and no change file.
+- So does a cell that's still in an export, or is an outside cell in the plan, since carts may need the way to it. Take it out of that file first.
 
 ## The exports
 
@@ -113,13 +125,14 @@ A proposal:
 - It leaves a cell's PCI in a clash or off-plan only if that's fixed, it's an outside cell, a `fixed="true"` cell lists it, it lists an unknown cell, or every other allowed PCI is taken nearby.
 - An entry for an exported or outside cell is never removed or made wrong, and a new entry is only ever the way back of an old one.
 - An outdated or missing entry is left only in a fixed list, or where the right entry would clash, and "Why they remain" has a line that says which. With the PCIs that it ends with, no more entries could be repaired, even several at once.
-- An entry for an unknown cell is never rewritten. It's removed exactly if you give `--remove-unknown` and its list isn't fixed.
+- An entry for an unknown cell is never rewritten. It's removed exactly if its list isn't fixed, and you give `--remove-unknown` or name its cell with `--retire`. So without `--remove-unknown`, no entry is removed unless you named its cell.
 
 What you get:
 
 - The changes are exactly the difference between the first configuration and the one that's audited again. The report has a line for each.
 - The elements that go to Go's encoder are exactly those changes, each under its station and cell, with its old and new values. What the encoder returns is all that's saved, under the name that you gave.
-- Unless a file or the output fails, those reports are all that's printed, and the exit code is 0, 1 or 3 as described above. Such a failure exits with 2.
+- If you retire a name that no entry gives, or an exported or outside cell, the run exits with 2, and prints no report and saves nothing.
+- Unless that happens, or a file or the output fails, those reports are all that's printed, and the exit code is 0, 1 or 3 as described above. Such a failure exits with 2.
 
 The compiler also checks that the program only reads files and creates new ones.
 
@@ -129,10 +142,11 @@ The Go code runs in a sandbox, with no access to your files or the network. Look
 
 ## What's only tested
 
-Besides hand-written cases, the whole command is run on generated networks, with and without plans. Its change file is applied, and its report is compared with a plain model's. test/round_trip.py does much the same for 4,900 cells and no plan, with another XML library and an audit of its own. test/tight_pool.py checks the time and the changes for 1,000 cells in too small a pool.
+Besides hand-written cases, the whole command is run on generated networks, with and without plans and retired cells. Its change file is applied, and its report is compared with a plain model's. test/round_trip.py does much the same for 4,900 cells and no plan, with another XML library and an audit of its own. test/tight_pool.py checks the time and the changes for 1,000 cells in too small a pool.
 
 - The Go code, which turns XML into elements and back. Which exports and plans are accepted, which names are garbled or look the same, and that all the exports go into one network.
 - The rest of each line's wording, such as "add" or "update", the PCIs in an outdated or off-plan line and "(as listed)". The counts of cells and entries, and the rest of "Why they remain": the lines on PCIs and unknown entries, their order, and that there are no others.
+- That the rest of a proposal is just what it would be if the entries for retired cells had never been there. That `--retire` needs `--propose`, that no other name is refused, and the wording of those errors.
 - That no finding or change is given twice, and that the order of the exports doesn't matter.
 - That a run finishes, and that the change file is whole or absent after a crash.
 - Which cell of a clash moves, in what order cells move, and which free PCI each gets, including the rule on remainders mod 3.

@@ -25,7 +25,7 @@ data Options {
   plan: cli.File?,          // the site's pools of PCIs, and the cells that are someone else's
   propose: cli.File?,       // write a new change file, and audit the changed configuration
   remove_unknown: Bool,     // also propose removing the entries for cells that are in no export
-  retire: List<CellId>,     // also propose removing the entries for this cell (may be repeated)
+  retire: List<CellId>,     // also propose removing the entries for this cell
 }
   where exports.size > 0, "name at least one export",
     propose is not none or not remove_unknown, "--remove-unknown needs --propose",
