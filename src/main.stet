@@ -134,7 +134,7 @@ fn run(options: Options, network: Network) -> Outcome {
 
   // A name that can't be retired stops the run, with no report and no change file.
   claim if any id in options.retire { not can_retire(network, id) } {
-    fails and io.write_stdout never called and io.save_new never called
+    fails and io.printed() == "".bytes and io.save_new never called
   }
 
   // A run that ends well has saved it, and has printed the reports and no more.
@@ -162,7 +162,6 @@ fn run(options: Options, network: Network) -> Outcome {
   print(report.of_audit(network, findings))
   if options.propose is some(file) {
     proposal = propose(network, options.remove_unknown, retired)
-    prove identical(proposal, proposed)  // This step keeps the proof quick.
     io.save_new(file.path(), change_file.render(network, proposal.changes)) catch e {
       fail Failure { message: "can't write the change file: {e.unquoted()}" }
     }

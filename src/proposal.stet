@@ -56,6 +56,10 @@ pub fn propose(
 
   claim remove_unknown
     or every link, _ in before.entries { result.after.entries.has(link) or retired.has(link.to) }
+  claim remove_unknown or every change in result.changes {
+    if change is :entry(link, _, none) { retired.has(link.to) }
+  }
+
   claim if is_sound(before) { result.changes.is_empty() and is_sound(result.after) } by {
     promises.safe_changes_leave_sound_networks(before, result.after)
     if result.changes.first() is some(change) { prove is_difference(before, result.after, change) }
