@@ -132,7 +132,7 @@ What you get:
 - The changes are exactly the difference between the first configuration and the one that's audited again. The report has a line for each.
 - The elements that go to Go's encoder are exactly those changes, each under its station and cell, with its old and new values. What the encoder returns is all that's saved, under the name that you gave.
 - If you retire a name that no entry gives, or an exported or outside cell, the run exits with 2, and prints no report and saves nothing.
-- Unless that happens, or a file or the output fails, those reports are all that's printed, and the exit code is 0, 1 or 3 as described above. Such a failure exits with 2.
+- A run that isn't stopped prints just those reports, and exits with 0, 1 or 3 as described above. If a file or the output fails, it stops with 2.
 
 The compiler also checks that the program only reads files and creates new ones.
 
