@@ -77,7 +77,7 @@ This is the only format that's read, so a vendor's own has to be converted to it
 
 ## The site's plan
 
-Add `--plan FILE`, with or without `--propose`. It has any number of pools and outside cells, in any order.
+Add `--plan FILE`, with or without `--propose`. It has any number of pools and outside cells, in any order. Keep them in one file: if you give `--plan` twice, only the last is read.
 
     <plan>
       <pool radio="nr" arfcn="650688" from="90" to="119"/>
@@ -105,7 +105,7 @@ Reading, from the elements that Go's decoder returns:
 
 - Each export is read, and one that's refused stops the run. One that's accepted adds exactly its cells and entries, with their stations, frequencies, PCIs and `fixed`.
 - A plan that's accepted gives exactly its pools and outside cells, and none of those cells is in an export.
-- The run stops if two cell names, outside ones included, differ but look the same, as described above.
+- The run stops if two cell names, outside ones included, differ but look the same. It's proved that no pair is missed. What counts as looking the same is only tested.
 
 The audit:
 
@@ -122,10 +122,12 @@ A proposal:
 - Every new PCI is one that the plan allows.
 - It never changes an outside cell, or removes an entry for one.
 - It renumbers only cells that are in a clash or off-plan, and none that keeps an entry for an unknown cell. It leaves a network with no findings alone.
-- It leaves a cell's PCI in a clash or off-plan only if that's fixed, it's an outside cell, a `fixed="true"` cell lists it, it lists an unknown cell, or every other allowed PCI is taken nearby.
+- A cell's real PCI stays in a clash or off-plan only if the cell can't move: it's fixed or outside, a `fixed="true"` cell lists it, it lists an unknown cell, or every other allowed PCI is taken nearby. A PCI counts as taken even if only an outdated or unknown entry gives it.
 - An entry for an exported or outside cell is never removed or made wrong, and a new entry is only ever the way back of an old one.
 - An outdated or missing entry is left only in a fixed list, or where the right entry would clash, and "Why they remain" has a line that says which. With the PCIs that it ends with, no more entries could be repaired, even several at once.
-- An entry for an unknown cell is never rewritten. It's removed exactly if its list isn't fixed, and you give `--remove-unknown` or name its cell with `--retire`. So without `--remove-unknown`, no entry is removed unless you named its cell.
+- An entry for an unknown cell is never rewritten. `--remove-unknown` removes all such entries, and `--retire` those for the cells that you name, except from `fixed="true"` lists. No other entry is removed.
+
+It isn't proved that a proposal repairs all that could be repaired. An outdated entry can hold the PCI that a cell needs, while that cell's clash holds back the entry's repair. In a tight pool, a proposal may then change nothing although a full repair exists.
 
 What you get:
 
@@ -144,8 +146,9 @@ The Go code runs in a sandbox, with no access to your files or the network. Look
 
 Besides hand-written cases, the whole command is run on generated networks, with and without plans and retired cells. Its change file is applied, and its report is compared with a plain model's. test/round_trip.py does much the same for 4,900 cells and no plan, with another XML library and an audit of its own. test/tight_pool.py checks the time and the changes for 1,000 cells in too small a pool.
 
-- The Go code, which turns XML into elements and back. Which exports and plans are accepted, which names are garbled or look the same, and that all the exports go into one network.
-- The rest of each line's wording, such as "add" or "update", the PCIs in an outdated or off-plan line and "(as listed)". The counts of cells and entries, and the rest of "Why they remain": the lines on PCIs and unknown entries, their order, and that there are no others.
+- Reading the command line.
+- The Go code, which turns XML into elements and back. Which exports and plans are accepted, which names are garbled, and that all the exports go into one network.
+- The rest of each line's wording, such as "add" or "update", the PCIs and frequencies that it shows, and "(as listed)". The counts of cells and entries, and the rest of "Why they remain": the lines on PCIs and unknown entries, their order, and that there are no others.
 - That the rest of a proposal is just what it would be if the entries for retired cells had never been there. That `--retire` needs `--propose`, that no other name is refused, and the wording of those errors.
 - That no finding or change is given twice, and that the order of the exports doesn't matter.
 - That a run finishes, and that the change file is whole or absent after a crash.
