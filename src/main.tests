@@ -105,6 +105,38 @@ test "UTF-8 that's labeled ISO-8859-1 is refused, so it costs no entries" with s
   })
 }
 
+test "a name that Windows-1252 has garbled stops the run, so it costs no entries" with scenarios {
+  (meant, garbled) = each(
+    ("Östra", "Ã–stra"),
+    ("Gård", "GÃƒÂ¥rd"),
+    ("Gård Väst", "GÃ¥rd Väst"),
+    ("Hall–2", "Hallâ€“2"),
+  )
+  (files, place, attribute) = each(
+    ("lists-garbled.xml meant.xml", "lists-garbled.xml: line 3: <neighbor>", "cell"),
+    ("lists-meant.xml garbled.xml", "garbled.xml: line 2: <cell>", "id"),
+    ("--plan plan.xml lists-meant.xml", "plan.xml: line 2: <outside>", "cell"),
+  )
+  with_tool(() => {
+    scenarios.write_file("lists-meant.xml", export("A", 1, meant, 2))
+    scenarios.write_file("lists-garbled.xml", export("A", 1, garbled, 2))
+    scenarios.write_file("meant.xml", export(meant, 2, "A", 1))
+    scenarios.write_file("garbled.xml", export(garbled, 2, "A", 1).replace("hall-{garbled}", "T"))
+    scenarios.write_file("plan.xml", "<plan>\n{outside(garbled)}</plan>")
+    expect run_command("--propose out --remove-unknown {files}")
+      == refusal("{place} has {garbled} for {attribute}, which a wrong encoding has garbled")
+    expect read_file("out") is none
+  })
+}
+
+test "names that are only unusual, or differ by a space, are cells of their own" with scenarios {
+  network = sketch("UMEÅ–1=1 SÃO=2 Dock2=3 Dock_2=4 UMEÅ–1-SÃO UMEÅ–1-Dock2 UMEÅ–1-Dock_2")
+  expect_report("", operator.export_of(network, "hall").replace("_", " "), none, 0, """
+    Audit of 4 cells and 6 neighbor entries: 0 findings
+
+    """)
+}
+
 test "an å that's written in two ways is refused, so it costs no entries" with scenarios {
   with_tool(() => {
     scenarios.write_file("one.xml", export("a", 1, "Ga\u{30a}rd", 2))
