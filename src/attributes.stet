@@ -1,6 +1,6 @@
 // Reads the names and numbers in an element's attributes, and words what's wrong with them.
 import unicode
-import ./formats { gives_signal }
+import ./formats { gives_garbled_name, gives_signal }
 import ./go_xml { Element }
 import ./radio { Frequency, Radio, Signal }
 
@@ -26,6 +26,8 @@ pub fn read_number(element: Element, name: Str, highest: Int) -> Int {
 
 // Names go into the report as they are, so they mustn't be able to forge one of its lines.
 pub fn read_name(element: Element, name: Str) -> Text {
+  claim if gives_garbled_name(element, name) { fails }
+
   value = required(element, name)
   if is_garbled(value) {
     fail invalid(element, "has {value} for {name}, which a wrong encoding has garbled")

@@ -119,6 +119,35 @@ test "a name is read as it was meant, or refused if the encoding was mixed up" (
     == if name.is_ascii() { meant } else { none }
 }
 
+// Windows-1252's characters for the bytes from 0x80 to 0x9f. The rest are Latin-1's.
+const windows_row = "€\u{81}‚ƒ„…†‡ˆ‰Š‹Œ\u{8d}Ž\u{8f}\u{90}‘’“”•–—˜™š›œ\u{9d}žŸ"
+
+fn read_as_windows(bytes: [u8]) -> Text {
+  row = windows_row.char_list()
+  bytes.map(byte => "{row.get(Int(byte) - 0x80) else Char(byte)}").join("")
+}
+
+// Latin-1's letters and signs, and the dashes and quotes from U+2010 on.
+type Unusual = Int where 0xa1 <= it <= 0xff or 0x2010 <= it <= 0x2027
+
+test "a name is refused wherever, and however often, Windows-1252 has garbled it" (
+  before: List<Letter>,
+  code: Unusual,
+  after: List<Letter>,
+) {
+  meant = "{Char.of(u32(code)) else panic("not a character")}"
+  once = read_as_windows(meant)
+  parts = [before, after].map(letters => letters.map(letter => "{spelled(letter)}").join(""))
+  var names: List<Text> = ["s", "c", "n"]
+  names[each(0..3)] = "x{parts[0]}{each(once, read_as_windows(once))}{parts[1]}1"
+  expect names_in("UTF-8", names[0], names[1], names[2]) is none
+}
+
+test "Ã, Â and â are fine in a name that isn't garbled" {
+  name = each("SÃO", "ÂNGELO Väst", "IRMÃ", "åÃ", "Ã 1–2", "Château–1", "â–€", "UMEÅ–1", "G†rd")
+  expect names_in("UTF-8", name, name, "n") == [name, name, "n"]
+}
+
 test "a damaged export is read or refused, with no panic" (position: u16, byte: u8) {
   var document = copy export_a.bytes, network = Network.new()
   document[Int(position) % export_a.size] = byte

@@ -2,7 +2,7 @@
 import ./attributes {
   InvalidFile, allow_only, invalid, read_frequency, read_name, read_number, read_signal,
 }
-import ./formats { is_entry, is_pool_of, is_pool_on, states_exactly }
+import ./formats { has_garbled_name, is_entry, is_pool_of, is_pool_on, states_exactly }
 import ./go_xml { Element, GoXml, Located }
 import ./network { CellId, Network }
 import ./plan { Plan }
@@ -22,6 +22,7 @@ pub fn read_plan(network: Network, document: [u8]) -> PlanFile {
   }
 
   claim if succeeds { is_apart(result.plan, network) }
+  claim every GoXml.parse(_) returned elements { fails or not has_garbled_name(elements) }
 
   elements = GoXml.parse(document) catch e { fail InvalidFile { message: e.message } }
   read_elements(network, elements)
@@ -32,6 +33,7 @@ spec fn is_apart(plan: Plan, network: Network) -> Bool {
 }
 
 fn read_elements(network: Network, elements: [Located]) -> PlanFile {
+  claim if has_garbled_name(elements) { fails }
   claim if succeeds {
     states_exactly(elements, result.plan) and is_apart(result.plan, network)
   }
@@ -39,6 +41,7 @@ fn read_elements(network: Network, elements: [Located]) -> PlanFile {
   var plan = Plan.new(), lines = Map<CellId, Int>()
   for done, located in elements {
     invariant states_exactly(elements[..done], plan) and is_apart(plan, network)
+    invariant not has_garbled_name(elements[..done])
 
     element = located.element
     {
