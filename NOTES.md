@@ -18,6 +18,7 @@
 10. A proposal moves every clashing or off-plan cell that may move and has a free, allowed PCI, even if it clashes only with an entry that stays outdated.
 11. Every new PCI is one that the plan allows.
 12. A proposal never changes an outside cell, or removes an entry for one.
+13. A name in an export or a plan always stops the run if it has `â€`, or `Ã` or `Â` directly before a character outside ASCII.
 
 ## Other rules
 - The entries for retired cells are removed first, and the rest is worked out as if they had never been there. One that stays in a fixed list counts like any other unknown entry.
@@ -33,6 +34,6 @@
 - The order of the exports doesn't affect the report or the change file.
 - One invalid export or an invalid plan stops the run before anything is audited. The plan is read last, so a cell that's in both is the plan's error. A station may be spread over several files.
 - Names are compared exactly as they're spelled, including their case. Two cell names stop the run if they differ only in invisible characters, in the kind or number of spaces, or in whether å is one character or two.
-- An export that isn't in the encoding that it declares is refused. So is a name that looks garbled, even if it's meant: one that has U+FFFD, or whose Latin-1 bytes are UTF-8 for another name, as with `GÃ¥rd`.
+- An export that isn't in the encoding that it declares is refused. Stations' names are checked for garbling like cells'. Only the single characters `Ã`, `Â` and `â` count, and not a letter with a separate accent.
 - A DOCTYPE or text between tags is refused. Comments, namespaces and schema locations are ignored.
 - With nothing to change, `--propose` still writes a change file, with an empty `<changes>`.

@@ -72,8 +72,9 @@ This is the only format that's read, so a vendor's own has to be converted to it
 - `radio` (`lte` or `nr`) and the channel number `arfcn` make up the frequency. `pci` is 0 to 503 for LTE, and 0 to 1007 for NR.
 - `fixed="true"` keeps the whole cell as it is. That includes its entries, so the cells that it lists keep their PCIs too. `fixed="pci"` keeps only its own PCI. The default is `false`.
 - Files are UTF-8 or ISO-8859-1. Other elements and attributes are refused, with their file and line.
-- Spell a cell's name the same way everywhere. A name that a wrong encoding has garbled is refused, and so are two that look the same: they differ only in invisible characters, in their kind or number of spaces, or in how an accent is stored.
-- Names that differ in case, a dash or an alphabet are different cells. So an entry that's misspelled in such a way is unknown, and `--remove-unknown` removes it.
+- Spell a cell's name the same way everywhere. Two names that look the same are refused: they differ only in invisible characters, in their kind or number of spaces, or in how an accent is stored.
+- A name is refused as garbled, even if it's meant, if it has `â€`, or `Ã` or `Â` directly before a character outside ASCII, as `Ã–stra` does. So is one that has U+FFFD, or whose Latin-1 bytes are UTF-8 for another name. `UMEÅ–1` and `SÃO` are fine. No rule recognizes every garbling: others, such as `G†rd` and `G?rd`, are taken for different cells.
+- Names that differ in case, a dash or an alphabet are different cells. So an entry that's misspelled or garbled in such a way is unknown, and `--remove-unknown` removes it.
 
 ## The site's plan
 
@@ -105,6 +106,7 @@ Reading, from the elements that Go's decoder returns:
 
 - Each export is read, and one that's refused stops the run. One that's accepted adds exactly its cells and entries, with their stations, frequencies, PCIs and `fixed`.
 - A plan that's accepted gives exactly its pools and outside cells, and none of those cells is in an export.
+- The run stops if any name in an export or the plan has `â€`, or `Ã` or `Â` directly before a character outside ASCII.
 - The run stops if two cell names, outside ones included, differ but look the same. It's proved that no pair is missed. What counts as looking the same is only tested.
 
 The audit:
@@ -147,7 +149,7 @@ The Go code runs in a sandbox, with no access to your files or the network. Look
 Besides hand-written cases, the whole command is run on generated networks, with and without plans and retired cells. Its change file is applied, and its report is compared with a plain model's. test/round_trip.py does much the same for 4,900 cells and no plan, with another XML library and an audit of its own. test/tight_pool.py checks the time and the changes for 1,000 cells in too small a pool.
 
 - Reading the command line.
-- The Go code, which turns XML into elements and back. Which exports and plans are accepted, which names are garbled, and that all the exports go into one network.
+- The Go code, which turns XML into elements and back. Which exports and plans are accepted, which other names are refused as garbled, and that all the exports go into one network.
 - The rest of each line's wording, such as "add" or "update", the PCIs and frequencies that it shows, and "(as listed)". The counts of cells and entries, and the rest of "Why they remain": the lines on PCIs and unknown entries, their order, and that there are no others.
 - That the rest of a proposal is just what it would be if the entries for retired cells had never been there. That `--retire` needs `--propose`, that no other name is refused, and the wording of those errors.
 - That no finding or change is given twice, and that the order of the exports doesn't matter.

@@ -1,6 +1,6 @@
 // Reads the names and numbers in an element's attributes, and words what's wrong with them.
 import unicode
-import ./formats { gives_garbled_name, gives_signal }
+import ./formats { gives_garbled_name, gives_signal, shows_garbling }
 import ./go_xml { Element }
 import ./radio { Frequency, Radio, Signal }
 
@@ -45,11 +45,25 @@ pub fn read_name(element: Element, name: Str) -> Text {
 // UTF-8 that's read as Latin-1 turns å into Ã¥, and Latin-1 that's read as UTF-8 turns it into
 // U+FFFD. Such a name wouldn't match its cell's in the other exports.
 fn is_garbled(name: Str) -> Bool {
+  if has_misread_part(name) { return true }
   if name.is_ascii() { return false }
   if name.contains("\u{fffd}") { return true }
   var latin1 = List<u8>()
   for char in name.chars { latin1.push(u8.of(Int(char)) else return false) }
   latin1.utf8() is not none
+}
+
+// Read as Windows-1252, UTF-8's Western letters and signs begin with Ã or Â, and its dashes and
+// quotes with â€.
+fn has_misread_part(name: Str) -> Bool {
+  claim result == shows_garbling(name)
+
+  chars = name.char_list()
+  for at in 1..chars.size {
+    if chars[at - 1] is 'Ã' | 'Â' and Int(chars[at]) > 127 { return true }
+  }
+
+  name.contains("â€")
 }
 
 pub fn optional(element: Element, name: Str) -> Text? {
