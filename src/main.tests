@@ -310,6 +310,24 @@ test "a missing plan stops the run" with scenarios {
   })
 }
 
+test "a second --plan or --propose stops the run, so no file is passed over" with scenarios {
+  (flags, option) = each(
+    ("--plan outside.xml --plan pools.xml --propose out --remove-unknown a.xml", "--plan"),
+    ("--plan=outside.xml a.xml --plan pools.xml", "--plan"),
+    ("--plan pools.xml --plan pools.xml a.xml", "--plan"),
+    ("--propose out --propose other a.xml", "--propose"),
+    ("--propose=out a.xml --propose=out", "--propose"),
+  )
+  with_tool(() => {
+    scenarios.write_file("outside.xml", "<plan>{outside("b")}</plan>")
+    scenarios.write_file("pools.xml", "<plan><pool radio='nr' arfcn='1' from='0' to='9'/></plan>")
+    ran = run_command(flags)
+    expect ran.exit_code == 2 and ran.stdout.is_empty()
+    expect ran.stderr.contains("{option} was given twice")
+    expect read_file("out") is none and read_file("other") is none
+  })
+}
+
 // Expects a proposal to print this report, and its change file to turn one sketch into the other.
 fn expect_proposal(before: Str, after: Str, exit_code: u8, stdout: Str, flag: Str = "") {
   scenarios.run(main, autostart: false, () => {
