@@ -36,4 +36,5 @@
 - Names are compared exactly as they're spelled, including their case. Two cell names stop the run if they differ only in invisible characters, in the kind or number of spaces, or in whether å is one character or two.
 - An export that isn't in the encoding that it declares is refused. Stations' names are checked for garbling like cells'. Only the single characters `Ã`, `Â` and `â` count, and not a letter with a separate accent.
 - A DOCTYPE or text between tags is refused. Comments, namespaces and schema locations are ignored.
+- A second `--remove-unknown` is accepted, and changes nothing.
 - With nothing to change, `--propose` still writes a change file, with an empty `<changes>`.

@@ -78,7 +78,7 @@ This is the only format that's read, so a vendor's own has to be converted to it
 
 ## The site's plan
 
-Add `--plan FILE`, with or without `--propose`. It has any number of pools and outside cells, in any order. Keep them in one file: if you give `--plan` twice, only the last is read.
+Add `--plan FILE`, with or without `--propose`. It has any number of pools and outside cells, in any order. Keep them in one file: a second `--plan` stops the run, with exit code 2, no report and no change file. So does a second `--propose`.
 
     <plan>
       <pool radio="nr" arfcn="650688" from="90" to="119"/>

@@ -203,7 +203,7 @@ fn main() -> u8 {
     }
   }
 
-  options = cli.read<Options>("cell-audit") catch e { return cli.report(e) }
+  options = cli.read<Options>("cell-audit", reject_repeats: true) catch e { return cli.report(e) }
   outcome = run(options, with_plan(read_network(options.exports), options.plan)) catch e {
     return io.report(Outcome.failed.exit_code, "cell-audit: {system.unquoted_line(e.message)}")
   }
