@@ -230,8 +230,9 @@ fn expect_as_the_model(
 
     first_report = model.audit_report(before)
     first_code: u8 = if model.finding_lines(before).is_empty() { 0 } else { 1 }
+    stderr = model.warnings(before, plan)
     expect run_command(files.join(" "))
-      == CommandResult { exit_code: first_code, stdout: first_report }
+      == CommandResult { exit_code: first_code, stdout: first_report, stderr }
 
     flag = if remove_unknown { "--remove-unknown" } else { "" }
     files.append(retired.map(id => "--retire {id}"))
@@ -247,6 +248,7 @@ fn expect_as_the_model(
     expect ran == CommandResult {
       exit_code: if model.finding_lines(after).is_empty() { first_code } else { 3 },
       stdout: "{first_report}\n{model.proposal_report(before, after)}",
+      stderr,
     }
 
     expect run_command("--propose two {flag} {files.reversed().join(" ")}") == ran
@@ -254,7 +256,7 @@ fn expect_as_the_model(
   })
 }
 
-test "the report, the change file and the exit code are the model's" (
+test "the report, the warnings, the change file and the exit code are the model's" (
   drawn: DrawnNetwork,
   remove_unknown: Bool,
 ) with scenarios {

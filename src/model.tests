@@ -2,7 +2,7 @@
 // apart from the code that they check, or one slip would change both.
 import ./network { Cell, Link, Network }
 import ./radio { Signal }
-import ./sketch { names }
+import ./sketch { DrawnPlan, Station, names }
 
 fn outside_signal(network: Network, id: Str) -> Signal? { (try network.plan).outside.get(id) }
 
@@ -299,4 +299,24 @@ pub fn proposal_report(before: Network, after: Network) -> Text {
   if not remaining.is_empty() { text.add("\nWhy they remain:\n") }
   for line in reason_lines(after) { text.add("  {line}\n") }
   text
+}
+
+// Returns what's on standard error, given plan.xml and a file for each station.
+pub fn warnings(network: Network, plan: DrawnPlan?) -> Text {
+  var lines = List<Text>()
+  for station in Station.all {
+    if network.cells.all((_, cell) => cell.station != station.name) {
+      lines.push("{station.name}.xml: the export has no cells")
+    }
+  }
+
+  for pool in plan?.pools else [none; 3] {
+    (first, _) = pool else continue
+    Signal { radio, arfcn, .. } = first.signal()
+    if network.cells.all((_, cell) => cell.signal.radio != radio or cell.signal.arfcn != arfcn) {
+      lines.push_unique("plan.xml: {radio.title} {arfcn} has a pool, but no exported cell")
+    }
+  }
+
+  lines.sorted().map(line => "cell-audit: warning: {line}\n").join("")
 }
