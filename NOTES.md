@@ -19,6 +19,7 @@
 11. Every new PCI is one that the plan allows.
 12. A proposal never changes an outside cell, or removes an entry for one.
 13. A name in an export or a plan always stops the run if it has `â€`, or `Ã` or `Â` directly before a character outside ASCII.
+14. No export or plan that the user names is ignored in silence.
 
 ## Other rules
 - The entries for retired cells are removed first, and the rest is worked out as if they had never been there. One that stays in a fixed list counts like any other unknown entry.
@@ -37,4 +38,5 @@
 - An export that isn't in the encoding that it declares is refused. Stations' names are checked for garbling like cells'. Only the single characters `Ã`, `Â` and `â` count, and not a letter with a separate accent.
 - A DOCTYPE or text between tags is refused. Comments, namespaces and schema locations are ignored.
 - A second `--remove-unknown` is accepted, and changes nothing.
+- Warnings are in sorted order, and a run that's stopped gives none. An empty export that's named twice in the same way gets one. An empty plan gets none, since it still affects which PCI a cell gets.
 - With nothing to change, `--propose` still writes a change file, with an empty `<changes>`.

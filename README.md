@@ -46,6 +46,11 @@ The search for new PCIs is greedy. It may renumber more cells than necessary, or
 
 It exits with 0 if nothing was found, 1 if there are findings, 2 for bad arguments or files, and 3 if findings remain after the proposal.
 
+A run that isn't stopped ends with a warning on standard error for each export that has no cells, and for each frequency that has a pool but no exported cell. Both can be meant, so they don't affect the report, the change file or the exit code.
+
+    cell-audit: warning: plan.xml: NR 650686 has a pool, but no exported cell
+    cell-audit: warning: yard.xml: the export has no cells
+
 ## Retiring a cell
 
 Add `--retire CELL` to `--propose`, once for each cell that you've taken down, with or without a plan.

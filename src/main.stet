@@ -11,6 +11,7 @@ import ./plan_file
 import ./proposal { propose }
 import ./report
 import ./retirement { can_retire }
+import ./warnings
 
 // No file is ever replaced. That matters for `--propose *.xml`, where the shell would make the
 // first export the change file.
@@ -44,7 +45,12 @@ table Outcome | exit_code: u8 {
 
 data Failure { message: Text }
 
-fn read_network(files: [cli.File]) -> Network {
+data Exported {
+  network: Network,
+  empty_files: Set<Text>,  // The names of the exports that have no cells.
+}
+
+fn read_network(files: [cli.File]) -> Exported {
   // Each file is read once, and none that's invalid is passed over.
   claim before io.read(path, _) { path == files[io.read.calls.size].path() }
   claim before exports.add_export(_, document) {
@@ -56,21 +62,24 @@ fn read_network(files: [cli.File]) -> Network {
   }
 
   // No entry can seem to name a cell without being joined to it.
-  claim if succeeds { names.are_names_distinct(result) }
+  claim if succeeds { names.are_names_distinct(result.network) }
 
-  var network = Network.new()
+  var network = Network.new(), empty_files = Set<Text>()
   for file in files {
     document = io.read(file.path()) catch e { fail Failure { message: e.unquoted() } }
+    cell_count = network.cells.size
     exports.add_export(edit network, document) catch e {
       fail Failure { message: "{file.text()}: {e.message}" }
     }
+
+    if network.cells.size == cell_count { empty_files.add(file.text()) }
   }
 
   if names.find_lookalikes(network) is some((first, second)) {
     fail Failure { message: names.describe_lookalikes(network, first, second) }
   }
 
-  network
+  Exported { network, empty_files }
 }
 
 fn with_plan(take network: Network, given: cli.File?) -> Network {
@@ -173,6 +182,14 @@ fn run(options: Options, network: Network) -> Outcome {
   if findings.count() == 0 { :clean } else { :findings }
 }
 
+fn warn(empty_files: Set<Text>, plan: cli.File?, network: Network) {
+  var lines = empty_files.map(file => warnings.of_empty_export(file))
+  if plan is some(file) { lines.append(warnings.of_unused_pools(file.text(), network)) }
+  for line in lines.sorted() {
+    Log.line("cell-audit: warning: {system.unquoted_line(line)}")
+  }
+}
+
 fn main() -> u8 {
   // One run is made, on the options, the exports and the plan that the user gave.
   claim cli.read<Options> called and run.calls.size <= 1
@@ -184,7 +201,7 @@ fn main() -> u8 {
     any cli.read<Options>(_, _, _, _, _) returned asked {
       identical(given, asked) and any read_network(files) returned joined {
         identical(files, asked.exports[..]) and any with_plan(exported, file) returned planned {
-          identical(exported, joined)
+          identical(exported, joined.network)
             and identical(file, asked.plan)
             and identical(planned, network)
         }
@@ -204,9 +221,15 @@ fn main() -> u8 {
   }
 
   options = cli.read<Options>("cell-audit", reject_repeats: true) catch e { return cli.report(e) }
-  outcome = run(options, with_plan(read_network(options.exports), options.plan)) catch e {
-    return io.report(Outcome.failed.exit_code, "cell-audit: {system.unquoted_line(e.message)}")
-  }
+  {
+    exported = read_network(options.exports)
+    network = with_plan(take exported.network, options.plan)
+    outcome = run(options, network)
 
-  outcome.exit_code
+    // They come last, so that a long report doesn't bury them.
+    warn(exported.empty_files, options.plan, network)
+    outcome.exit_code
+  } catch e {
+    io.report(Outcome.failed.exit_code, "cell-audit: {system.unquoted_line(e.message)}")
+  }
 }

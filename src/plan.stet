@@ -14,6 +14,9 @@ pub fn Plan.new() -> Plan { Plan {} }
 
 pub fn Plan.has_pool(self, frequency: Frequency) -> Bool { @pooled.has(frequency) }
 
+// Returns each frequency that has a pool, once.
+pub fn Plan.frequencies(self) -> List<Frequency> { @pooled.keys() }
+
 pub fn Plan.is_pooled(self, signal: Signal) -> Bool {
   @pooled.get(signal.frequency()) is some(pcis) and pcis[signal.pci]
 }

@@ -15,8 +15,12 @@ pub data Frequency { radio: Radio, arfcn: Int }
 
 pub fn Signal.frequency(self) -> Frequency { Frequency { radio: @radio, arfcn: @arfcn } }
 
+pub Frequency is Shown {
+  fn text(self) -> Text { "{@radio.title} {@arfcn}" }
+}
+
 pub Signal is Shown {
-  fn text(self) -> Text { "PCI {@pci} on {@radio.title} {@arfcn}" }
+  fn text(self) -> Text { "PCI {@pci} on {@frequency()}" }
 }
 
 expect Signal { radio: :nr, arfcn: 648_672, pci: 7 }.text() == "PCI 7 on NR 648672"
