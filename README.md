@@ -141,6 +141,7 @@ What you get:
 - The changes are exactly the difference between the first configuration and the one that's audited again. The report has a line for each.
 - The elements that go to Go's encoder are exactly those changes, each under its station and cell, with its old and new values. What the encoder returns is all that's saved, under the name that you gave.
 - If you retire a name that no entry gives, or an exported or outside cell, the run exits with 2, and prints no report and saves nothing.
+- A run that isn't stopped has a warning that names each export with no cells, and one that names the plan and the frequency for each pool with no exported cell.
 - A run that isn't stopped prints just those reports, and exits with 0, 1 or 3 as described above. If a file or the output fails, it stops with 2.
 
 The compiler also checks that the program only reads files and creates new ones.
@@ -153,10 +154,11 @@ The Go code runs in a sandbox, with no access to your files or the network. Look
 
 Besides hand-written cases, the whole command is run on generated networks, with and without plans and retired cells. Its change file is applied, and its report is compared with a plain model's. test/round_trip.py does much the same for 4,900 cells and no plan, with another XML library and an audit of its own. test/tight_pool.py checks the time and the changes for 1,000 cells in too small a pool.
 
-- Reading the command line.
+- Reading the command line, and refusing a second `--plan` or `--propose`.
 - The Go code, which turns XML into elements and back. Which exports and plans are accepted, which other names are refused as garbled, and that all the exports go into one network.
 - The rest of each line's wording, such as "add" or "update", the PCIs and frequencies that it shows, and "(as listed)". The counts of cells and entries, and the rest of "Why they remain": the lines on PCIs and unknown entries, their order, and that there are no others.
 - That the rest of a proposal is just what it would be if the entries for retired cells had never been there. That `--retire` needs `--propose`, that no other name is refused, and the wording of those errors.
+- The rest of each warning's wording, that it reaches standard error, that it's given once, and that there are no others.
 - That no finding or change is given twice, and that the order of the exports doesn't matter.
 - That a run finishes, and that the change file is whole or absent after a crash.
 - Which cell of a clash moves, in what order cells move, and which free PCI each gets, including the rule on remainders mod 3.

@@ -1,7 +1,9 @@
 // Reads a station's export. It refuses whatever it doesn't know, since a misspelled `fixed` or
 // <neighbor> that was skipped would lead to a wrong proposal.
 import ./attributes { InvalidFile, allow_only, invalid, optional, read_name, read_signal }
-import ./formats { adds_exactly, gives_signal, has_garbled_name, is_cell, is_entry, open_id }
+import ./formats {
+  adds_exactly, gives_signal, has_cells, has_garbled_name, is_cell, is_entry, open_id,
+}
 import ./go_xml { Element, GoXml, Located }
 import ./network { Cell, CellId, Fixed, Link, Network }
 import ./radio { Signal }
@@ -15,6 +17,11 @@ pub fn add_export(edit network: Network, document: [u8]) {
   }
 
   claim every GoXml.parse(_) returned export { fails or not has_garbled_name(export) }
+  claim if succeeds {
+    GoXml.parse.calls.size == 1
+      and GoXml.parse.calls[0].result is some(export)
+      and (has_cells(export) or network.cells.size == (old network).cells.size)
+  }
 
   elements = GoXml.parse(document) catch e { fail InvalidFile { message: e.message } }
   add_elements(edit network, elements)
@@ -23,6 +30,7 @@ pub fn add_export(edit network: Network, document: [u8]) {
 fn add_elements(edit network: Network, elements: [Located]) {
   claim if succeeds { adds_exactly(elements, old network, network) }
   claim if has_garbled_name(elements) { fails }
+  claim has_cells(elements) or network.cells.size == (old network).cells.size
 
   // An element comes after its parent, so these are set before they're used.
   var station = "", cell = ""
@@ -30,6 +38,7 @@ fn add_elements(edit network: Network, elements: [Located]) {
     invariant station == open_id(elements[..done], 0) and cell == open_id(elements[..done], 1)
     invariant adds_exactly(elements[..done], old network, network)
     invariant not has_garbled_name(elements[..done])
+    invariant has_cells(elements[..done]) or network.cells.size == (old network).cells.size
 
     element = located.element
     {

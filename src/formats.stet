@@ -94,6 +94,10 @@ spec fn has_entry(export: [Located], link: Link, signal: Signal) -> Bool {
     or (last.depth == 2 and link.from == open_id(earlier, 1) and is_entry(last, link.to, signal))
 }
 
+pub spec fn has_cells(export: [Located]) -> Bool {
+  any found in export { found.element.name == "cell" }
+}
+
 // The id of the latest element at that depth, which is the one that later ones are inside.
 pub spec fn open_id(export: [Located], depth: Int) -> Text {
   last = export.last()?.element else return ""

@@ -5,6 +5,8 @@ import system
 import ./audit { audit, is_sound }
 import ./change_file
 import ./exports
+import ./formats
+import ./go_xml { GoXml }
 import ./names
 import ./network { CellId, Network }
 import ./plan_file
@@ -50,6 +52,14 @@ data Exported {
   empty_files: Set<Text>,  // The names of the exports that have no cells.
 }
 
+// One export has been parsed for each of these files, and those with no <cell> are in the set.
+spec fn notes_empty(files: [cli.File], empty_files: Set<Text>) -> Bool {
+  GoXml.parse.calls.size == files.size and every at in 0..files.size {
+    GoXml.parse.calls[at].result is some(export)
+      and (formats.has_cells(export) or empty_files.has(files[at].text()))
+  }
+}
+
 fn read_network(files: [cli.File]) -> Exported {
   // Each file is read once, and none that's invalid is passed over.
   claim before io.read(path, _) { path == files[io.read.calls.size].path() }
@@ -64,8 +74,13 @@ fn read_network(files: [cli.File]) -> Exported {
   // No entry can seem to name a cell without being joined to it.
   claim if succeeds { names.are_names_distinct(result.network) }
 
+  // Each export that has no <cell> is noted.
+  claim if succeeds { notes_empty(files, result.empty_files) }
+
   var network = Network.new(), empty_files = Set<Text>()
-  for file in files {
+  for done, file in files {
+    invariant io.read.calls.size == done and notes_empty(files[..done], empty_files)
+
     document = io.read(file.path()) catch e { fail Failure { message: e.unquoted() } }
     cell_count = network.cells.size
     exports.add_export(edit network, document) catch e {
@@ -182,12 +197,14 @@ fn run(options: Options, network: Network) -> Outcome {
   if findings.count() == 0 { :clean } else { :findings }
 }
 
-fn warn(empty_files: Set<Text>, plan: cli.File?, network: Network) {
-  var lines = empty_files.map(file => warnings.of_empty_export(file))
-  if plan is some(file) { lines.append(warnings.of_unused_pools(file.text(), network)) }
-  for line in lines.sorted() {
-    Log.line("cell-audit: warning: {system.unquoted_line(line)}")
-  }
+fn warn(empty_files: Set<Text>, plan_file: Str?, network: Network) {
+  claim every line in warnings.lines(empty_files, plan_file, network) { log_warning(line) called }
+
+  for line in warnings.lines(empty_files, plan_file, network) { log_warning(line) }
+}
+
+fn log_warning(line: Str) {
+  Log.line("cell-audit: warning: {system.unquoted_line(line)}")
 }
 
 fn main() -> u8 {
@@ -209,6 +226,16 @@ fn main() -> u8 {
     }
   }
 
+  // A run that isn't stopped gives the warnings for those exports and that plan.
+  claim after run(_, _) returned _ { warn called }
+  claim before warn(empty_files, plan_file, network) {
+    any run(given, audited) returned _ {
+      identical(network, audited)
+        and plan_file == given.plan?.text()
+        and any read_network(_) returned joined { identical(empty_files, joined.empty_files) }
+    }
+  }
+
   // The exit codes are README.md's.
   claim if read_network failed _ or with_plan failed _ or run failed _ { result == 2 }
   claim every run(_, _) returned outcome {
@@ -227,7 +254,7 @@ fn main() -> u8 {
     outcome = run(options, network)
 
     // They come last, so that a long report doesn't bury them.
-    warn(exported.empty_files, options.plan, network)
+    warn(exported.empty_files, options.plan?.text(), network)
     outcome.exit_code
   } catch e {
     io.report(Outcome.failed.exit_code, "cell-audit: {system.unquoted_line(e.message)}")
