@@ -886,6 +886,39 @@ test "a cell that listed a retired cell can move, even to its PCI" with scenario
     """)
 }
 
+test "a retired cell's entry goes before its replacement's is added" with scenarios {
+  with_tool(() => {
+    scenarios.write_file("hall.xml", operator.export_of(sketch("H=1 New=2 H>Old=2 New>H"), "hall"))
+    stdout = """
+      Audit of 2 cells and 2 neighbor entries: 3 findings
+        confusion: H's neighbors New and Old (as listed) share PCI 2 on NR 1
+        one-way: New lists H, but H doesn't list New
+        unknown: H lists Old, which is in no export
+
+      Proposal: 2 changes
+        H: add an entry for New with PCI 2 on NR 1
+        H: remove the entry for Old
+
+      Audit after the changes: 0 findings
+
+      """
+    expect run_command("--propose out --retire Old hall.xml")
+      == CommandResult { exit_code: 1, stdout }
+    expect read_file("out") == """
+      <?xml version="1.0" encoding="UTF-8"?>
+      <changes>
+        <station id="hall">
+          <cell id="H">
+            <remove-neighbor cell="Old" old-radio="nr" old-arfcn="1" old-pci="2"></remove-neighbor>
+            <add-neighbor cell="New" radio="nr" arfcn="1" pci="2"></add-neighbor>
+          </cell>
+        </station>
+      </changes>
+
+      """
+  })
+}
+
 test "a cell that lists another unknown cell still keeps its PCI" with scenarios {
   station = """
     <station id="Hall">
