@@ -1,5 +1,5 @@
 // Writes changes as XML, grouped by the station and cell where they have to be made.
-import ./formats { holds_exactly, makes, read, says }
+import ./formats { has_removals_first, holds_exactly, makes, read, says }
 import ./changes { Change }
 import ./go_xml { Attribute, Element, GoXml }
 import ./network { Network }
@@ -7,7 +7,7 @@ import ./radio { Signal }
 
 pub fn render(network: Network, changes: [Change]) -> Text {
   claim any GoXml.render(elements) returned xml {
-    xml == result and holds_exactly(elements, network, changes)
+    xml == result and holds_exactly(elements, network, changes) and has_removals_first(elements)
   }
 
   GoXml.render(document(network, changes))
@@ -15,6 +15,7 @@ pub fn render(network: Network, changes: [Change]) -> Text {
 
 fn document(network: Network, changes: [Change]) -> List<Element> {
   claim holds_exactly(result, network, changes)
+  claim has_removals_first(result)
 
   var elements: List<Element> = [Element { depth: 0, name: "changes", attributes: [] }]
   var open_station: Text? = none, open_cell: Text? = none

@@ -18,6 +18,16 @@ pub spec fn holds_exactly(elements: [Element], network: Network, changes: [Chang
     }
 }
 
+// Whatever comes before a removal, among the edits of its cell, is a removal too.
+pub spec fn has_removals_first(elements: [Element]) -> Bool {
+  edits = read(elements).edits
+  every later in 0..edits.size, earlier in 0..later {
+    if edits[earlier].cell == edits[later].cell and edits[later].element.name == "remove-neighbor" {
+      edits[earlier].element.name == "remove-neighbor"
+    }
+  }
+}
+
 pub spec data Edit { station: Text?, cell: Text?, element: Element }
 
 // The edits so far, and the ids of the <station> and <cell> that are still open.

@@ -63,11 +63,23 @@ fn signal(element: Element, prefix: Str) -> Signal? {
   }
 }
 
-// Expects each change to be under its own station, and to give the values that it replaces.
+// A cell's removals come first, then its own PCI, and then its other entries.
+table rank(edit_name: Str) -> Int {
+  "remove-neighbor" => 0
+  "set-pci"         => 1
+  else              => 2
+}
+
+// Expects each change to be under its own station, in order, and to give the values that it
+// replaces.
 pub fn apply(take network: Network, change_file: Str) -> Network {
-  var station = "", id = ""
+  var station = "", id = "", order = List<(Text, Text, Int, Text)>()
   for located in GoXml.parse(change_file) {
     element = located.element
+    if element.depth == 3 {
+      order.push((station, id, rank(element.name), value(element, "cell") else ""))
+    }
+
     match (element.depth, element.name[..]) {
       (0, "changes") => {}
       (1, "station") => station = value(element, "id") else panic("a station has no id")
@@ -95,5 +107,6 @@ pub fn apply(take network: Network, change_file: Str) -> Network {
     }
   }
 
+  expect order.is_sorted()
   network
 }
