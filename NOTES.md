@@ -20,6 +20,7 @@
 12. A proposal never changes an outside cell, or removes an entry for one.
 13. A name in an export or a plan always stops the run if it has `â€`, or `Ã` or `Â` directly before a character outside ASCII.
 14. No export or plan that the user names is ignored in silence.
+15. In a change file, a cell's removals come before its other edits.
 
 ## Other rules
 - The entries for retired cells are removed first, and the rest is worked out as if they had never been there. One that stays in a fixed list counts like any other unknown entry.

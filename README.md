@@ -99,7 +99,9 @@ If the pools are too small, some cells stay as they are, and so may the entries 
 
 ## The change file
 
-`<changes>` holds a `<station id>` and a `<cell id>` for each place to edit, and in those, `<set-pci>`, `<add-neighbor>`, `<update-neighbor>` and `<remove-neighbor>`. Their attributes are those of the exports, and the values that they replace have the prefix `old-`. The promises below are about the file as a whole, so make all of its changes or none.
+`<changes>` holds a `<station id>` and a `<cell id>` for each place to edit, and in those, `<set-pci>`, `<add-neighbor>`, `<update-neighbor>` and `<remove-neighbor>`. Their attributes are those of the exports, and the values that they replace have the prefix `old-`.
+
+Each cell's removals come first, by the neighbor's name, so a retired cell's entry is gone before its replacement's is added. Its other edits follow, in the report's order. Those can still clash midway, as when two entries swap PCIs. The promises below are about the file as a whole, so make all of its changes or none.
 
     <set-pci pci="0" old-pci="10"></set-pci>
 
@@ -139,7 +141,7 @@ It isn't proved that a proposal repairs all that could be repaired. An outdated 
 What you get:
 
 - The changes are exactly the difference between the first configuration and the one that's audited again. The report has a line for each.
-- The elements that go to Go's encoder are exactly those changes, each under its station and cell, with its old and new values. What the encoder returns is all that's saved, under the name that you gave.
+- The elements that go to Go's encoder are exactly those changes, each under its station and cell, with its old and new values. A cell's removals come before its other edits. What the encoder returns is all that's saved, under the name that you gave.
 - If you retire a name that no entry gives, or an exported or outside cell, the run exits with 2, and prints no report and saves nothing.
 - A run that isn't stopped has a warning that names each export with no cells, and one that names the plan and the frequency for each pool with no exported cell.
 - A run that isn't stopped prints just those reports, and exits with 0, 1 or 3 as described above. If a file or the output fails, it stops with 2.
@@ -160,5 +162,6 @@ Besides hand-written cases, the whole command is run on generated networks, with
 - That the rest of a proposal is just what it would be if the entries for retired cells had never been there. That `--retire` needs `--propose`, that no other name is refused, and the wording of those errors.
 - The rest of each warning's wording, that it reaches standard error, that it's given once, and that there are no others.
 - That no finding or change is given twice, and that the order of the exports doesn't matter.
+- The order of the edits in the change file, apart from removals coming first.
 - That a run finishes, and that the change file is whole or absent after a crash.
 - Which cell of a clash moves, in what order cells move, and which free PCI each gets, including the rule on remainders mod 3.

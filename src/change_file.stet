@@ -2,7 +2,7 @@
 import ./formats { has_removals_first, holds_exactly, makes, read, says }
 import ./changes { Change }
 import ./go_xml { Attribute, Element, GoXml }
-import ./network { Network }
+import ./network { CellId, Network }
 import ./radio { Signal }
 
 pub fn render(network: Network, changes: [Change]) -> Text {
@@ -19,7 +19,7 @@ fn document(network: Network, changes: [Change]) -> List<Element> {
 
   var elements: List<Element> = [Element { depth: 0, name: "changes", attributes: [] }]
   var open_station: Text? = none, open_cell: Text? = none
-  ordered = changes.sorted_by(change => network.cells[change.place().0].station)
+  ordered = changes.sorted_by(change => sort_key(network, change))
   for done, change in ordered {
     invariant read(elements).is_valid and read(elements).edits.size == done
     invariant read(elements).station == open_station and read(elements).cell == open_cell
@@ -41,6 +41,13 @@ fn document(network: Network, changes: [Change]) -> List<Element> {
   }
 
   elements
+}
+
+// A cell's removals come first, since a new entry may have a removed one's PCI. The sort is stable,
+// so the edits are otherwise in the report's order.
+fn sort_key(network: Network, change: Change) -> (Text, CellId, Bool) {
+  cell = change.place().0
+  (network.cells[cell].station, cell, change is not :entry(_, some(_), none))
 }
 
 // Each change has the old values too, so that whoever makes it can tell if the export was stale.

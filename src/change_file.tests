@@ -11,8 +11,8 @@ test "changes are grouped by station and cell" {
     <changes>
       <station id="dock">
         <cell id="b">
-          <update-neighbor cell="a" radio="nr" arfcn="1" pci="3" old-radio="nr" old-arfcn="1" old-pci="1"></update-neighbor>
           <remove-neighbor cell="gone" old-radio="nr" old-arfcn="1" old-pci="7"></remove-neighbor>
+          <update-neighbor cell="a" radio="nr" arfcn="1" pci="3" old-radio="nr" old-arfcn="1" old-pci="1"></update-neighbor>
         </cell>
       </station>
       <station id="hall">
