@@ -839,6 +839,25 @@ const lists_old_and_yard = """
   </station>
   """
 
+test "when a live cell's export is missing, the report advises --retire" with scenarios {
+  station = operator.export_of(sketch("H=1 H>Old=2 H>Live=3"), "hall")
+  expect_report("--propose out --retire Old", station, none, 3, """
+    Audit of 1 cell and 2 neighbor entries: 2 findings
+      unknown: H lists Live, which is in no export
+      unknown: H lists Old, which is in no export
+
+    Proposal: 1 change
+      H: remove the entry for Old
+
+    Audit after the changes: 1 finding
+      unknown: H lists Live, which is in no export
+
+    Why they remain:
+      H keeps its unknown entries: add the missing exports, or use --retire for each cell that's gone
+
+    """)
+}
+
 test "a retired cell's entries go, and another unknown cell's stay" with scenarios {
   expect_report("--propose out --retire Old", lists_old_and_yard, none, 3, """
     Audit of 2 cells and 5 neighbor entries: 3 findings
