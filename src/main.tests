@@ -280,6 +280,28 @@ test "they're the model's with retired cells too" (
   expect_as_the_model(drawn, plan, remove_unknown, retired)
 }
 
+test "following the report's advice costs no entry for a cell whose export is missing" (
+  drawn: DrawnNetwork,
+  missing: Station,
+) with scenarios {
+  scenarios.run(main, autostart: false, () => {
+    real = drawn.build()
+    files = write_exports(real).filter(file => file != "{missing.name}.xml").join(" ")
+    report = run_command("--propose one {files}").stdout
+
+    // Every option that the report names is used, and --retire names the cells that are gone.
+    gone = real.entries.keys()
+      .filter(link => real.cells[link.from].station != missing.name and not real.cells.has(link.to))
+    advice = report.words().filter(word => word.starts_with("--")).flat_map(option => {
+      if option == "--retire" { gone.map(link => "--retire {link.to}") } else { ["{option}"] }
+    })
+
+    expect run_command("--propose two {advice.join(" ")} {files}").exit_code != 2
+    after = operator.apply(real, read_file("two") else panic("no change file"))
+    expect real.entries.all((link, _) => after.entries.has(link) or not real.cells.has(link.to))
+  })
+}
+
 fn outside(name: Str) -> Text { "<outside cell='{name}' radio='nr' arfcn='1' pci='9'/>" }
 
 test "a bad plan stops the run, with its file and line" with scenarios {
