@@ -564,7 +564,7 @@ test "an entry isn't added if it would clash with an unknown one" with scenarios
 
     Why they remain:
       B keeps its PCI, because it's fixed
-      H keeps its unknown entries: add the missing exports, or use --remove-unknown
+      H keeps its unknown entries: add the missing exports, or use --retire for each cell that's gone
       K keeps its neighbor list, because it's fixed
       H gets no entry for B, because it would clash
 
@@ -895,7 +895,7 @@ test "a retired cell's entries go, and another unknown cell's stay" with scenari
       unknown: B lists Yard, which is in no export
 
     Why they remain:
-      B keeps its unknown entries: add the missing exports, or use --remove-unknown
+      B keeps its unknown entries: add the missing exports, or use --retire for each cell that's gone
 
     """)
 }
@@ -989,7 +989,7 @@ test "a cell that lists another unknown cell still keeps its PCI" with scenarios
     Why they remain:
       A keeps its PCI, because the unknown cell Yard may list it
       B keeps its PCI, because it's fixed
-      A keeps its unknown entries: add the missing exports, or use --remove-unknown
+      A keeps its unknown entries: add the missing exports, or use --retire for each cell that's gone
 
     """)
 }
@@ -1060,7 +1060,7 @@ test "a cell can be retired under a plan" with scenarios {
       unknown: C lists Yard, which is in no export
 
     Why they remain:
-      C keeps its unknown entries: add the missing exports, or use --remove-unknown
+      C keeps its unknown entries: add the missing exports, or use --retire for each cell that's gone
 
     """)
 }

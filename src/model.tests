@@ -278,7 +278,7 @@ fn reason_lines(network: Network) -> List<Text> {
         lists.push_unique("{id} keeps its neighbor list, because it's fixed")
       } else if broadcast(network, to) is none {
         lists.push_unique(
-          "{id} keeps its unknown entries: add the missing exports, or use --remove-unknown"
+          "{id} keeps its unknown entries: add the missing exports, or use --retire for each cell that's gone"
         )
       } else if network.entries.has(Link { from: id, to }) {
         repairs.push("{id} keeps its outdated entry for {to}, because the right one would clash")

@@ -148,7 +148,7 @@ fn kept_list_line(network: Network, id: CellId) -> Text {
   }
 
   if network.is_list_fixed(id) { return "{id} keeps its neighbor list, because it's fixed" }
-  "{id} keeps its unknown entries: add the missing exports, or use --remove-unknown"
+  "{id} keeps its unknown entries: add the missing exports, or use --retire for each cell that's gone"
 }
 
 fn left_out_line(network: Network, link: Link) -> Text {

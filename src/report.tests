@@ -38,7 +38,7 @@ test "what remains is explained" {
       b keeps its PCI, because the fixed cell a lists it
       c keeps its PCI, because the unknown cell gone may list it
       a keeps its neighbor list, because it's fixed
-      c keeps its unknown entries: add the missing exports, or use --remove-unknown
+      c keeps its unknown entries: add the missing exports, or use --retire for each cell that's gone
 
     """)
 }
@@ -46,7 +46,7 @@ test "what remains is explained" {
 test "the repairs that are left out come last, by their list and then their neighbor" {
   network = sketch("z=5! g=5* g2=5* c=5* b=5* a=5* c>g2 g>b=9 b>g c>g a>g a>z g2>gone=7")
   expect list_reasons(network, audit.audit(network)) == [
-    "g2 keeps its unknown entries: add the missing exports, or use --remove-unknown",
+    "g2 keeps its unknown entries: add the missing exports, or use --retire for each cell that's gone",
     "z keeps its neighbor list, because it's fixed",
     "g gets no entry for a, because it would clash",
     "g keeps its outdated entry for b, because the right one would clash",
