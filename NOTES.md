@@ -1,9 +1,7 @@
 # Notes
 
 ## Open questions
-- Should `--retire` ever override rules 5, 6 and 12? The ticket asks for every entry for the named cell to go, but doesn't name those rules, so they're kept:
-  - A `fixed="true"` cell keeps its entry for a retired cell, and the report says so. The other lists lose theirs.
-  - Naming a cell that's still in an export, or is an outside cell, stops the run with exit code 2. Take it out of the export or the plan first.
+None.
 
 ## Rules that must always hold
 1. Two neighbors of one cell that share an identifier on the same frequency are always reported.
@@ -35,7 +33,7 @@
 - A one-way link is repaired by adding the way back. There's no limit on the length of a list.
 - The order of the exports doesn't affect the report or the change file.
 - One invalid export or an invalid plan stops the run before anything is audited. The plan is read last, so a cell that's in both is the plan's error. A station may be spread over several files.
-- Names are compared exactly as they're spelled, including their case. Two cell names stop the run if they differ only in invisible characters, in the kind or number of spaces, or in whether å is one character or two.
+- Names are compared exactly as they're spelled, including their case. Two cell names stop the run if they differ only in invisible characters, in the kind or number of spaces between two words, or in whether å is one character or two.
 - An export that isn't in the encoding that it declares is refused. Stations' names are checked for garbling like cells'. Only the single characters `Ã`, `Â` and `â` count, and not a letter with a separate accent.
 - A DOCTYPE or text between tags is refused. Comments, namespaces and schema locations are ignored.
 - A second `--remove-unknown` is accepted, and changes nothing.

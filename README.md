@@ -24,6 +24,8 @@ Without `--propose`, it only audits. The change file mustn't exist yet. If findi
 
 Give it every station's export. A cell that's in none is assumed to be on the air, so the cells that list it keep those entries and their own PCIs. If it's someone else's, name it in the site's plan. If you've taken it down, name it with `--retire` (see below). If all such cells are gone, add `--remove-unknown`. With that option, a forgotten or empty export costs live cells their entries, and the second audit doesn't show it, so read the removals before you apply them.
 
+An unknown cell's PCI is only known from the entries for it. Entries that disagree about it aren't compared, so a new PCI may clash with its real one.
+
 | Finding | Meaning |
 |-|-|
 | collision | A cell and its neighbor share a PCI and a frequency. |
@@ -59,6 +61,8 @@ Add `--retire CELL` to `--propose`, once for each cell that you've taken down, w
 
 The first audit still reports the entries for those cells. The proposal removes them, whatever PCI or frequency they give, and goes on as if they had never been there. Entries for other unknown cells stay, unless you add `--remove-unknown` too.
 
+`--retire` never overrides a fixed list, an export or the plan.
+
 - A `fixed="true"` cell keeps its entry, which still holds its PCI, and the report says that its list is fixed.
 - Names are compared exactly. One that no entry gives stops the run, with exit code 2, no report and no change file.
 - So does a cell that's still in an export, or is an outside cell in the plan, since carts may need the way to it. Take it out of that file first.
@@ -77,9 +81,9 @@ This is the only format that's read, so a vendor's own has to be converted to it
 - `radio` (`lte` or `nr`) and the channel number `arfcn` make up the frequency. `pci` is 0 to 503 for LTE, and 0 to 1007 for NR.
 - `fixed="true"` keeps the whole cell as it is. That includes its entries, so the cells that it lists keep their PCIs too. `fixed="pci"` keeps only its own PCI. The default is `false`.
 - Files are UTF-8 or ISO-8859-1. Other elements and attributes are refused, with their file and line.
-- Spell a cell's name the same way everywhere. Two names that look the same are refused: they differ only in invisible characters, in their kind or number of spaces, or in how an accent is stored.
+- Spell a cell's name the same way everywhere. Two names that look the same are refused: they differ only in invisible characters, in the kind or number of spaces between two words, or in how an accent is stored.
 - A name is refused as garbled, even if it's meant, if it has `â€`, or `Ã` or `Â` directly before a character outside ASCII, as `Ã–stra` does. So is one that has U+FFFD, or whose Latin-1 bytes are UTF-8 for another name. `UMEÅ–1` and `SÃO` are fine. No rule recognizes every garbling: others, such as `G†rd` and `G?rd`, are taken for different cells.
-- Names that differ in case, a dash or an alphabet are different cells. So an entry that's misspelled or garbled in such a way is unknown, and `--remove-unknown` removes it.
+- Names that differ in case, a dash or an alphabet are different cells, and so are `Dock2` and `Dock 2`. So an entry that's misspelled or garbled in such a way is unknown, and `--remove-unknown` removes it.
 
 ## The site's plan
 
@@ -96,6 +100,8 @@ Add `--plan FILE`, with or without `--propose`. It has any number of pools and o
 - A plan is read as strictly as an export. It's also refused if a `from` is above its `to`, or an outside cell is given twice or is in an export.
 
 If the pools are too small, some cells stay as they are, and so may the entries for them. A proposal starts over when a repair needed a cell to move and that cell finds no free PCI. After 50 such attempts the search is cut short: repairs no longer count on a move on any frequency that has a pool. When nearly every cell clashes and nearly every entry is stale as well, it may then repair little. Widen the pools, or correct the lists first.
+
+In a tight pool, a second proposal may repair more once you've made the first one's changes, and a move may turn out needless. The report doesn't say when the search was cut short.
 
 ## The change file
 
