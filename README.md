@@ -166,7 +166,7 @@ Besides hand-written cases, the whole command is run on generated networks, with
 - The Go code, which turns XML into elements and back. Which exports and plans are accepted, which other names are refused as garbled, and that all the exports go into one network.
 - The rest of each line's wording, such as "add" or "update", the PCIs and frequencies that it shows, and "(as listed)". The counts of cells and entries, and the rest of "Why they remain": the lines on PCIs and unknown entries, their order, and that there are no others.
 - That the rest of a proposal is just what it would be if the entries for retired cells had never been there. That `--retire` needs `--propose`, that no other name is refused, and the wording of those errors.
-- The rest of each warning's wording, that it reaches standard error, that it's given once, and that there are no others.
+- The rest of each warning's wording, including how it writes the frequency. That it reaches standard error, that it's given once, and that there are no others.
 - That no finding or change is given twice, and that the order of the exports doesn't matter.
 - The order of the edits in the change file, apart from removals coming first.
 - That a run finishes, and that the change file is whole or absent after a crash.
