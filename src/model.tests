@@ -1,7 +1,7 @@
 // A slow, plain audit and report, which read only the cells, the entries and the plan. Keep them
 // apart from the code that they check, or one slip would change both.
 import ./network { Cell, Link, Network }
-import ./radio { Signal }
+import ./radio { Frequency, Signal }
 import ./sketch { DrawnPlan, Station, names }
 
 fn outside_signal(network: Network, id: Str) -> Signal? { (try network.plan).outside.get(id) }
@@ -310,9 +310,8 @@ pub fn warnings(network: Network, plan: DrawnPlan?) -> Text {
     }
   }
 
-  for pool in plan?.pools else [none; 3] {
-    (first, _) = pool else continue
-    Signal { radio, arfcn, .. } = first.signal()
+  for pool in plan?.pools() else [] {
+    Frequency { radio, arfcn } = pool.frequency
     if network.cells.all((_, cell) => cell.signal.radio != radio or cell.signal.arfcn != arfcn) {
       lines.push_unique("plan.xml: {radio.title} {arfcn} has a pool, but no exported cell")
     }

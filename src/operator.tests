@@ -37,9 +37,9 @@ pub fn export_of(network: Network, station: Str) -> Text {
 
 pub fn plan_of(drawn: DrawnPlan) -> Text {
   var xml = "<plan>\n"
-  for (first, more) in drawn.pools.filter_map(pool => pool) {
-    frequency = "radio='{first.signal().radio.name}' arfcn='{first.signal().arfcn}'"
-    xml.add("<pool {frequency} from='{first.pci}' to='{first.pci + more}'/>\n")
+  for pool in drawn.pools() {
+    frequency = "radio='{pool.frequency.radio.name}' arfcn='{pool.frequency.arfcn}'"
+    xml.add("<pool {frequency} from='{pool.from}' to='{pool.to}'/>\n")
   }
 
   for id, signal in drawn.build().outside {

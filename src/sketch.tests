@@ -1,7 +1,7 @@
 // Builds networks for the other tests.
 import ./network { Cell, CellId, Fixed, Link, Network }
 import ./plan { Plan }
-import ./radio { Signal }
+import ./radio { Frequency, Signal }
 
 pub fn nr(pci: Int) -> Signal { Signal { radio: :nr, arfcn: 1, pci } }
 
@@ -53,9 +53,9 @@ pub const names: List<Text> = ["a", "b", "c", `Å<&"'`, "E", "gone", "lost"]
 pub type SmallPci = Int where 0 <= it <= 2
 pub type CellNumber = Int where 0 <= it <= 4
 pub type NameNumber = Int where 0 <= it <= 6
-pub type Frequency = usual | other_radio | other_channel
+pub type DrawnFrequency = usual | other_radio | other_channel
 pub type Station = hall | dock | yard
-pub data DrawnSignal { pci: SmallPci, frequency: Frequency? }
+pub data DrawnSignal { pci: SmallPci, frequency: DrawnFrequency? }
 
 pub data DrawnNetwork {
   cells: [(DrawnSignal, Fixed?, Station); 5],
@@ -71,9 +71,21 @@ pub fn DrawnSignal.signal(self) -> Signal {
   }
 }
 
-// Either of the last two names may be an outside cell. A pool has its first signal, and how many
-// more PCIs follow that, so they often run out.
-pub data DrawnPlan { outside: [DrawnSignal?; 2], pools: [(DrawnSignal, HubPci)?; 3] }
+pub data Pool { frequency: Frequency, from: Int, to: Int }
+
+// Generated pools are short, so that they often run out.
+pub type PoolLength = Int where 1 <= it <= 6
+pub data DrawnPool { first: DrawnSignal, length: PoolLength }
+
+// Either of the last two names may be an outside cell.
+pub data DrawnPlan { outside: [DrawnSignal?; 2], drawn_pools: [DrawnPool?; 3] }
+
+pub fn DrawnPlan.pools(self) -> List<Pool> {
+  @drawn_pools.filter_map(drawn => {
+    DrawnPool { first, length } = try drawn
+    Pool { frequency: first.signal().frequency(), from: first.pci, to: first.pci + length - 1 }
+  })
+}
 
 pub fn DrawnPlan.build(self) -> Plan {
   var plan = Plan.new()
@@ -81,12 +93,7 @@ pub fn DrawnPlan.build(self) -> Plan {
     if drawn?.signal() is some(signal) { plan.outside[names[5 + at]] = signal }
   }
 
-  for pool in @pools {
-    if pool is some((first, more)) {
-      plan.add_pool(first.signal().frequency(), first.pci, first.pci + more)
-    }
-  }
-
+  for pool in @pools() { plan.add_pool(pool.frequency, pool.from, pool.to) }
   plan
 }
 
