@@ -2,7 +2,7 @@
 import server/scenarios { CommandResult, read_file, run_command }
 import ./model
 import ./operator
-import ./sketch { DrawnNetwork, DrawnPlan, Station, sketch }
+import ./sketch { DrawnNetwork, DrawnPlan, Station, sketch, sketch_with_pools }
 
 fn export(cell: Str, pci: Int, neighbor: Str, neighbor_pci: Int, fixed: Str = "false") -> Text {
   """
@@ -32,6 +32,28 @@ const clash_report = """
 
 fn refusal(message: Str) -> CommandResult {
   CommandResult { exit_code: 2, stderr: "cell-audit: {message}\n" }
+}
+
+// Writes a sketch to hall.xml, and its plan to plan.xml if it has one. Returns the arguments that
+// name those files.
+fn write_sketch(text: Str) -> Text {
+  (network, pools) = sketch_with_pools(text)
+  scenarios.write_file("hall.xml", operator.export_of(network, "hall"))
+  plan = network.plan else return "hall.xml"
+  scenarios.write_file("plan.xml", operator.plan_of(pools, plan.outside))
+  "--plan plan.xml hall.xml"
+}
+
+// Expects a proposal to print this report, and its change file to turn one sketch into the other by
+// just the changes in that report.
+fn expect_proposal(before: Str, after: Str, flags: Str, exit_code: u8, stdout: Str) {
+  scenarios.run(main, autostart: false, () => {
+    files = write_sketch(before)
+    expect run_command("--propose out {flags} {files}") == CommandResult { exit_code, stdout }
+    changed = operator.apply(sketch(before), read_file("out") else panic("no change file"))
+    expect changed == sketch(after)
+    expect stdout.contains(model.changes_section(sketch(before), changed) + "\n")
+  })
 }
 
 test "a sound network exits with 0" with scenarios {
@@ -131,10 +153,11 @@ test "a name that Windows-1252 has garbled stops the run, so it costs no entries
 
 test "names that are only unusual, or differ by a space, are cells of their own" with scenarios {
   network = sketch("UMEÅ–1=1 SÃO=2 Dock2=3 Dock_2=4 UMEÅ–1-SÃO UMEÅ–1-Dock2 UMEÅ–1-Dock_2")
-  expect_report("", operator.export_of(network, "hall").replace("_", " "), none, 0, """
-    Audit of 4 cells and 6 neighbor entries: 0 findings
-
-    """)
+  with_tool(() => {
+    scenarios.write_file("hall.xml", operator.export_of(network, "hall").replace("_", " "))
+    expect run_command("hall.xml")
+      == CommandResult { stdout: "Audit of 4 cells and 6 neighbor entries: 0 findings\n" }
+  })
 }
 
 test "an å that's written in two ways is refused, so it costs no entries" with scenarios {
@@ -224,7 +247,7 @@ fn expect_as_the_model(
     before = drawn.build(plan)
     var files = write_exports(before)
     if plan is some(given) {
-      scenarios.write_file("plan.xml", operator.plan_of(given))
+      scenarios.write_file("plan.xml", operator.plan_of(given.pools(), given.build().outside))
       files.push("--plan plan.xml")
     }
 
@@ -394,19 +417,9 @@ test "a run that's stopped gives its error and no warnings" with scenarios {
   })
 }
 
-// Expects a proposal to print this report, and its change file to turn one sketch into the other.
-fn expect_proposal(before: Str, after: Str, exit_code: u8, stdout: Str, flag: Str = "") {
-  scenarios.run(main, autostart: false, () => {
-    scenarios.write_file("hall.xml", operator.export_of(sketch(before), "hall"))
-    expect run_command("--propose out {flag} hall.xml") == CommandResult { exit_code, stdout }
-    change_file = read_file("out") else panic("no change file")
-    expect operator.apply(sketch(before), change_file) == sketch(after)
-  })
-}
-
 test "an entry isn't added if its list couldn't tell it from another" with scenarios {
   before = "H=1 A=5* B=5* H-A B>H"
-  expect_proposal(before, before, 3, """
+  expect_proposal(before, before, "", 3, """
     Audit of 3 cells and 3 neighbor entries: 2 findings
       confusion: H's neighbors A and B share PCI 5 on NR 1
       one-way: B lists H, but H doesn't list B
@@ -429,7 +442,7 @@ test "an entry stays outdated if the right one would clash, and no cell gets its
     with scenarios {
   before = "H=1 A=5* B=5* C=3 D=3* H-A H>B=0 B>H H-C H-D"
   after = "H=1 A=5* B=5* C=2 D=3* H-A H>B=0 B>H H-C H-D"
-  expect_proposal(before, after, 3, """
+  expect_proposal(before, after, "", 3, """
     Audit of 5 cells and 8 neighbor entries: 3 findings
       confusion: H's neighbors A and B share PCI 5 on NR 1
       confusion: H's neighbors C and D share PCI 3 on NR 1
@@ -454,7 +467,7 @@ test "an entry stays outdated if the right one would clash, and no cell gets its
 test "no entry is added with its list's own PCI, and neither of two that would share one"
     with scenarios {
   before = "H=5* B=5* G=2 A=7* C=7* B>H A>G C>G"
-  expect_proposal(before, before, 3, """
+  expect_proposal(before, before, "", 3, """
     Audit of 5 cells and 3 neighbor entries: 5 findings
       collision: neighbors B and H share PCI 5 on NR 1
       confusion: G's neighbors A and C share PCI 7 on NR 1
@@ -486,7 +499,7 @@ test "no entry is added with its list's own PCI, and neither of two that would s
 test "an entry is added if a new PCI ends its clash" with scenarios {
   before = "H=1 A=5* B=5 H-A B>H"
   after = "H=1 A=5* B=0 H-A H-B"
-  expect_proposal(before, after, 1, """
+  expect_proposal(before, after, "", 1, """
     Audit of 3 cells and 3 neighbor entries: 2 findings
       confusion: H's neighbors A and B share PCI 5 on NR 1
       one-way: B lists H, but H doesn't list B
@@ -503,7 +516,7 @@ test "an entry is added if a new PCI ends its clash" with scenarios {
 test "a cell moves out of a clash with an entry that stays outdated" with scenarios {
   before = "H=1 A=5* B=5* C=9 H-A H>B=9 B>H C>H"
   after = "H=1 A=5* B=5* C=0 H-A H>B=9 B>H H-C"
-  expect_proposal(before, after, 3, """
+  expect_proposal(before, after, "", 3, """
     Audit of 4 cells and 5 neighbor entries: 4 findings
       confusion: H's neighbors A and B share PCI 5 on NR 1
       confusion: H's neighbors B (as listed) and C share PCI 9 on NR 1
@@ -529,7 +542,7 @@ test "a cell moves out of a clash with an entry that stays outdated" with scenar
 test "two entries that have each other's PCIs are both updated" with scenarios {
   before = "H=1 A=5* B=6* H>A=6 H>B=5 A>H B>H"
   after = "H=1 A=5* B=6* H-A H-B"
-  expect_proposal(before, after, 1, """
+  expect_proposal(before, after, "", 1, """
     Audit of 3 cells and 4 neighbor entries: 4 findings
       confusion: H's neighbors A (as listed) and B share PCI 6 on NR 1
       confusion: H's neighbors A and B (as listed) share PCI 5 on NR 1
@@ -547,7 +560,7 @@ test "two entries that have each other's PCIs are both updated" with scenarios {
 
 test "an entry isn't added if it would clash with an unknown one" with scenarios {
   before = "H=1 K=2! B=5* H>X=5 B>H B>K"
-  expect_proposal(before, before, 3, """
+  expect_proposal(before, before, "", 3, """
     Audit of 3 cells and 3 neighbor entries: 4 findings
       confusion: H's neighbors B and X (as listed) share PCI 5 on NR 1
       one-way: B lists H, but H doesn't list B
@@ -574,93 +587,34 @@ test "an entry isn't added if it would clash with an unknown one" with scenarios
 test "an entry is added if --remove-unknown ends its clash" with scenarios {
   before = "H=1 B=5* H>X=5 B>H"
   after = "H=1 B=5* H-B"
-  expect_proposal(
-    before,
-    after,
-    1,
-    """
-      Audit of 2 cells and 2 neighbor entries: 3 findings
-        confusion: H's neighbors B and X (as listed) share PCI 5 on NR 1
-        one-way: B lists H, but H doesn't list B
-        unknown: H lists X, which is in no export
+  expect_proposal(before, after, "--remove-unknown", 1, """
+    Audit of 2 cells and 2 neighbor entries: 3 findings
+      confusion: H's neighbors B and X (as listed) share PCI 5 on NR 1
+      one-way: B lists H, but H doesn't list B
+      unknown: H lists X, which is in no export
 
-      Proposal: 2 changes
-        H: add an entry for B with PCI 5 on NR 1
-        H: remove the entry for X
+    Proposal: 2 changes
+      H: add an entry for B with PCI 5 on NR 1
+      H: remove the entry for X
 
-      Audit after the changes: 0 findings
-
-      """,
-    flag: "--remove-unknown",
-  )
-}
-
-// Expects this report, and a change file that holds just the changes in it.
-fn expect_report(flags: Str, station: Str, plan: Str?, exit_code: u8, stdout: Str) {
-  scenarios.run(main, autostart: false, () => {
-    scenarios.write_file("hall.xml", station)
-    if plan is some(xml) { scenarios.write_file("plan.xml", xml) }
-    plan_flag = if plan is none { "" } else { "--plan plan.xml" }
-    expect run_command("{plan_flag} {flags} hall.xml") == CommandResult { exit_code, stdout }
-    if flags.is_empty() { return }
-
-    var before = Network.new()
-    exports.add_export(edit before, station)
-    if plan is some(xml) { before.set_plan(plan_file.read_plan(before, xml).plan) }
-    after = operator.apply(before, read_file("out") else panic("no change file"))
-    expect stdout.contains(model.changes_section(before, after) + "\n")
-  })
-}
-
-test "cells that list an outside cell can audit clean" with scenarios {
-  station = """
-    <station id="Hall">
-      <cell id="A" radio="nr" arfcn="650688" pci="90">
-        <neighbor cell="Macro" radio="lte" arfcn="1300" pci="77"/>
-      </cell>
-      <cell id="B" radio="nr" arfcn="650688" pci="90">
-        <neighbor cell="Macro" radio="lte" arfcn="1300" pci="77"/>
-      </cell>
-    </station>
-    """
-  plan = """
-    <plan>
-      <pool radio="nr" arfcn="650688" from="90" to="119"/>
-      <outside cell="Macro" radio="lte" arfcn="1300" pci="77"/>
-    </plan>
-    """
-  expect_report("", station, plan, 0, """
-    Audit of 2 cells and 2 neighbor entries: 0 findings
+    Audit after the changes: 0 findings
 
     """)
 }
 
+test "cells that list an outside cell can audit clean" with scenarios {
+  with_tool(() => {
+    files = write_sketch("nr:650688 90..119 A=90 B=90 lte:1300 Macro=77^ A>Macro B>Macro")
+    expect run_command(files)
+      == CommandResult { stdout: "Audit of 2 cells and 2 neighbor entries: 0 findings\n" }
+  })
+}
+
 test "an entry for an outside cell is kept and repaired, and stops no move" with scenarios {
-  station = """
-    <station id="Hall">
-      <cell id="A" radio="nr" arfcn="650688" pci="91">
-        <neighbor cell="H" radio="nr" arfcn="650688" pci="90"/>
-        <neighbor cell="Macro" radio="lte" arfcn="1300" pci="77"/>
-      </cell>
-      <cell id="B" radio="nr" arfcn="650688" pci="91">
-        <neighbor cell="H" radio="nr" arfcn="650688" pci="90"/>
-        <neighbor cell="Macro" radio="lte" arfcn="1300" pci="70"/>
-      </cell>
-      <cell id="H" radio="nr" arfcn="650688" pci="90">
-        <neighbor cell="A" radio="nr" arfcn="650688" pci="91"/>
-        <neighbor cell="B" radio="nr" arfcn="650688" pci="91"/>
-        <neighbor cell="Macro" radio="lte" arfcn="1300" pci="77"/>
-        <neighbor cell="Gone" radio="nr" arfcn="650688" pci="99"/>
-      </cell>
-    </station>
-    """
-  plan = """
-    <plan>
-      <pool radio="nr" arfcn="650688" from="90" to="119"/>
-      <outside cell="Macro" radio="lte" arfcn="1300" pci="77"/>
-    </plan>
-    """
-  expect_report("--propose out --remove-unknown", station, plan, 1, """
+  rest = "B=91 H=90 A-H B-H 90..119 lte:1300 Macro=77^ A>Macro H>Macro"
+  before = "nr:650688 A=91 {rest} B>Macro=70 nr:650688 H>Gone=99"
+  after = "nr:650688 A=92 {rest} B>Macro"
+  expect_proposal(before, after, "--remove-unknown", 1, """
     Audit of 3 cells and 8 neighbor entries: 3 findings
       confusion: H's neighbors A and B share PCI 91 on NR 650688
       outdated: B lists Macro with PCI 70 on LTE 1300, but it has PCI 77 on LTE 1300
@@ -678,31 +632,10 @@ test "an entry for an outside cell is kept and repaired, and stops no move" with
 }
 
 test "a new PCI avoids the remainders of the neighbors on its frequency" with scenarios {
-  station = """
-    <station id="Hall">
-      <cell id="A" radio="nr" arfcn="650688" pci="90">
-        <neighbor cell="B" radio="nr" arfcn="650688" pci="90"/>
-        <neighbor cell="C" radio="nr" arfcn="650688" pci="91"/>
-        <neighbor cell="D" radio="lte" arfcn="1300" pci="2"/>
-      </cell>
-      <cell id="B" radio="nr" arfcn="650688" pci="90" fixed="pci">
-        <neighbor cell="A" radio="nr" arfcn="650688" pci="90"/>
-      </cell>
-      <cell id="C" radio="nr" arfcn="650688" pci="91">
-        <neighbor cell="A" radio="nr" arfcn="650688" pci="90"/>
-      </cell>
-      <cell id="Far" radio="nr" arfcn="650688" pci="92"/>
-      <cell id="D" radio="lte" arfcn="1300" pci="2">
-        <neighbor cell="A" radio="nr" arfcn="650688" pci="90"/>
-      </cell>
-    </station>
-    """
-  plan = """
-    <plan>
-      <pool radio="nr" arfcn="650688" from="90" to="94"/>
-    </plan>
-    """
-  expect_report("--propose out", station, plan, 1, """
+  rest = "B=90* C=91 Far=92 90..94 lte:1300 D=2 A-B A-C A-D"
+  before = "nr:650688 A=90 {rest}"
+  after = "nr:650688 A=92 {rest}"
+  expect_proposal(before, after, "", 1, """
     Audit of 5 cells and 6 neighbor entries: 1 finding
       collision: neighbors A and B share PCI 90 on NR 650688
 
@@ -718,32 +651,10 @@ test "a new PCI avoids the remainders of the neighbors on its frequency" with sc
 }
 
 test "off-plan cells move last, unless they're fixed" with scenarios {
-  station = """
-    <station id="Hall">
-      <cell id="A" radio="nr" arfcn="650688" pci="89">
-        <neighbor cell="B" radio="nr" arfcn="650688" pci="92"/>
-      </cell>
-      <cell id="B" radio="nr" arfcn="650688" pci="92">
-        <neighbor cell="A" radio="nr" arfcn="650688" pci="89"/>
-      </cell>
-      <cell id="C" radio="nr" arfcn="650688" pci="100"/>
-      <cell id="D" radio="nr" arfcn="650688" pci="102" fixed="pci"/>
-      <cell id="E" radio="lte" arfcn="1300" pci="7"/>
-      <cell id="Y" radio="nr" arfcn="650688" pci="90">
-        <neighbor cell="Z" radio="nr" arfcn="650688" pci="90"/>
-      </cell>
-      <cell id="Z" radio="nr" arfcn="650688" pci="90" fixed="pci">
-        <neighbor cell="Y" radio="nr" arfcn="650688" pci="90"/>
-      </cell>
-    </station>
-    """
-  plan = """
-    <plan>
-      <pool radio="nr" arfcn="650688" from="90" to="92"/>
-      <pool radio="nr" arfcn="650688" from="100" to="101"/>
-    </plan>
-    """
-  expect_report("--propose out", station, plan, 3, """
+  rest = "B=92 C=100 D=102* Z=90* A-B Y-Z 90..92 100..101 lte:1300 E=7"
+  before = "nr:650688 A=89 Y=90 {rest}"
+  after = "nr:650688 A=90 Y=91 {rest}"
+  expect_proposal(before, after, "", 3, """
     Audit of 7 cells and 4 neighbor entries: 3 findings
       collision: neighbors Y and Z share PCI 90 on NR 650688
       off-plan: A has PCI 89 on NR 650688, which is in no pool
@@ -765,30 +676,8 @@ test "off-plan cells move last, unless they're fixed" with scenarios {
 }
 
 test "cells stay if their pools have no free PCI" with scenarios {
-  station = """
-    <station id="Hall">
-      <cell id="A" radio="nr" arfcn="650688" pci="91">
-        <neighbor cell="H" radio="nr" arfcn="650688" pci="90"/>
-      </cell>
-      <cell id="B" radio="nr" arfcn="650688" pci="91" fixed="pci">
-        <neighbor cell="H" radio="nr" arfcn="650688" pci="90"/>
-      </cell>
-      <cell id="H" radio="nr" arfcn="650688" pci="90">
-        <neighbor cell="A" radio="nr" arfcn="650688" pci="91"/>
-        <neighbor cell="B" radio="nr" arfcn="650688" pci="91"/>
-        <neighbor cell="X" radio="nr" arfcn="650688" pci="5"/>
-      </cell>
-      <cell id="X" radio="nr" arfcn="650688" pci="5">
-        <neighbor cell="H" radio="nr" arfcn="650688" pci="90"/>
-      </cell>
-    </station>
-    """
-  plan = """
-    <plan>
-      <pool radio="nr" arfcn="650688" from="90" to="91"/>
-    </plan>
-    """
-  expect_report("--propose out", station, plan, 3, """
+  before = "nr:650688 90..91 A=91 B=91* H=90 X=5 H-A H-B H-X"
+  expect_proposal(before, before, "", 3, """
     Audit of 4 cells and 6 neighbor entries: 2 findings
       confusion: H's neighbors A and B share PCI 91 on NR 650688
       off-plan: X has PCI 5 on NR 650688, which is in no pool
@@ -808,27 +697,10 @@ test "cells stay if their pools have no free PCI" with scenarios {
 }
 
 test "an outside cell can be in a clash, and uses its PCI even if nobody lists it" with scenarios {
-  station = """
-    <station id="Hall">
-      <cell id="A" radio="nr" arfcn="650688" pci="30" fixed="pci">
-        <neighbor cell="Mast" radio="nr" arfcn="650688" pci="30"/>
-      </cell>
-      <cell id="B" radio="nr" arfcn="650688" pci="30">
-        <neighbor cell="H" radio="nr" arfcn="650688" pci="31"/>
-      </cell>
-      <cell id="H" radio="nr" arfcn="650688" pci="31">
-        <neighbor cell="Mast" radio="nr" arfcn="650688" pci="30"/>
-        <neighbor cell="B" radio="nr" arfcn="650688" pci="30"/>
-      </cell>
-    </station>
-    """
-  plan = """
-    <plan>
-      <outside cell="Mast" radio="nr" arfcn="650688" pci="30"/>
-      <outside cell="Yard" radio="nr" arfcn="650688" pci="0"/>
-    </plan>
-    """
-  expect_report("--propose out", station, plan, 3, """
+  rest = "H=31 Mast=30^ Yard=0^ A>Mast H>Mast H-B"
+  before = "nr:650688 A=30* B=30 {rest}"
+  after = "nr:650688 A=30* B=2 {rest}"
+  expect_proposal(before, after, "", 3, """
     Audit of 3 cells and 4 neighbor entries: 2 findings
       collision: neighbors A and Mast share PCI 30 on NR 650688
       confusion: H's neighbors B and Mast share PCI 30 on NR 650688
@@ -847,23 +719,10 @@ test "an outside cell can be in a clash, and uses its PCI even if nobody lists i
     """)
 }
 
-const lists_old_and_yard = """
-  <station id="Hall">
-    <cell id="A" radio="nr" arfcn="650688" pci="1">
-      <neighbor cell="B" radio="nr" arfcn="650688" pci="2"/>
-      <neighbor cell="Old" radio="nr" arfcn="650688" pci="7"/>
-    </cell>
-    <cell id="B" radio="nr" arfcn="650688" pci="2">
-      <neighbor cell="A" radio="nr" arfcn="650688" pci="1"/>
-      <neighbor cell="Old" radio="nr" arfcn="650688" pci="7"/>
-      <neighbor cell="Yard" radio="nr" arfcn="650688" pci="8"/>
-    </cell>
-  </station>
-  """
+const lists_old_and_yard = "nr:650688 A=1 B=2 A-B A>Old=7 B>Old=7 B>Yard=8"
 
 test "when a live cell's export is missing, the report advises --retire" with scenarios {
-  station = operator.export_of(sketch("H=1 H>Old=2 H>Live=3"), "hall")
-  expect_report("--propose out --retire Old", station, none, 3, """
+  expect_proposal("H=1 H>Old=2 H>Live=3", "H=1 H>Live=3", "--retire Old", 3, """
     Audit of 1 cell and 2 neighbor entries: 2 findings
       unknown: H lists Live, which is in no export
       unknown: H lists Old, which is in no export
@@ -881,7 +740,8 @@ test "when a live cell's export is missing, the report advises --retire" with sc
 }
 
 test "a retired cell's entries go, and another unknown cell's stay" with scenarios {
-  expect_report("--propose out --retire Old", lists_old_and_yard, none, 3, """
+  after = "nr:650688 A=1 B=2 A-B B>Yard=8"
+  expect_proposal(lists_old_and_yard, after, "--retire Old", 3, """
     Audit of 2 cells and 5 neighbor entries: 3 findings
       unknown: A lists Old, which is in no export
       unknown: B lists Old, which is in no export
@@ -901,18 +761,9 @@ test "a retired cell's entries go, and another unknown cell's stay" with scenari
 }
 
 test "a cell that listed a retired cell can move, even to its PCI" with scenarios {
-  station = """
-    <station id="Hall">
-      <cell id="A" radio="nr" arfcn="650688" pci="5">
-        <neighbor cell="B" radio="nr" arfcn="650688" pci="5"/>
-        <neighbor cell="Old" radio="nr" arfcn="650688" pci="0"/>
-      </cell>
-      <cell id="B" radio="nr" arfcn="650688" pci="5" fixed="pci">
-        <neighbor cell="A" radio="nr" arfcn="650688" pci="5"/>
-      </cell>
-    </station>
-    """
-  expect_report("--propose out --retire Old", station, none, 1, """
+  before = "nr:650688 A=5 B=5* A-B A>Old=0"
+  after = "nr:650688 A=0 B=5* A-B"
+  expect_proposal(before, after, "--retire Old", 1, """
     Audit of 2 cells and 3 neighbor entries: 2 findings
       collision: neighbors A and B share PCI 5 on NR 650688
       unknown: A lists Old, which is in no export
@@ -929,7 +780,7 @@ test "a cell that listed a retired cell can move, even to its PCI" with scenario
 
 test "a retired cell's entry goes before its replacement's is added" with scenarios {
   with_tool(() => {
-    scenarios.write_file("hall.xml", operator.export_of(sketch("H=1 New=2 H>Old=2 New>H"), "hall"))
+    files = write_sketch("H=1 New=2 H>Old=2 New>H")
     stdout = """
       Audit of 2 cells and 2 neighbor entries: 3 findings
         confusion: H's neighbors New and Old (as listed) share PCI 2 on NR 1
@@ -943,7 +794,7 @@ test "a retired cell's entry goes before its replacement's is added" with scenar
       Audit after the changes: 0 findings
 
       """
-    expect run_command("--propose out --retire Old hall.xml")
+    expect run_command("--propose out --retire Old {files}")
       == CommandResult { exit_code: 1, stdout }
     expect read_file("out") == """
       <?xml version="1.0" encoding="UTF-8"?>
@@ -961,19 +812,9 @@ test "a retired cell's entry goes before its replacement's is added" with scenar
 }
 
 test "a cell that lists another unknown cell still keeps its PCI" with scenarios {
-  station = """
-    <station id="Hall">
-      <cell id="A" radio="nr" arfcn="650688" pci="5">
-        <neighbor cell="B" radio="nr" arfcn="650688" pci="5"/>
-        <neighbor cell="Old" radio="nr" arfcn="650688" pci="7"/>
-        <neighbor cell="Yard" radio="nr" arfcn="650688" pci="8"/>
-      </cell>
-      <cell id="B" radio="nr" arfcn="650688" pci="5" fixed="pci">
-        <neighbor cell="A" radio="nr" arfcn="650688" pci="5"/>
-      </cell>
-    </station>
-    """
-  expect_report("--propose out --retire Old", station, none, 3, """
+  before = "nr:650688 A=5 B=5* A-B A>Old=7 A>Yard=8"
+  after = "nr:650688 A=5 B=5* A-B A>Yard=8"
+  expect_proposal(before, after, "--retire Old", 3, """
     Audit of 2 cells and 4 neighbor entries: 3 findings
       collision: neighbors A and B share PCI 5 on NR 650688
       unknown: A lists Old, which is in no export
@@ -1000,7 +841,7 @@ test "all unknown entries go if each cell is named, or with --remove-unknown" wi
     "--retire Old --retire Yard",
     "--remove-unknown --retire Old",
   )
-  expect_report("--propose out {flags}", lists_old_and_yard, none, 1, """
+  expect_proposal(lists_old_and_yard, "nr:650688 A=1 B=2 A-B", flags, 1, """
     Audit of 2 cells and 5 neighbor entries: 3 findings
       unknown: A lists Old, which is in no export
       unknown: B lists Old, which is in no export
@@ -1017,30 +858,10 @@ test "all unknown entries go if each cell is named, or with --remove-unknown" wi
 }
 
 test "a cell can be retired under a plan" with scenarios {
-  station = """
-    <station id="Hall">
-      <cell id="A" radio="nr" arfcn="650688" pci="89">
-        <neighbor cell="B" radio="nr" arfcn="650688" pci="91"/>
-        <neighbor cell="Macro" radio="lte" arfcn="1300" pci="77"/>
-        <neighbor cell="Old" radio="nr" arfcn="650688" pci="93"/>
-      </cell>
-      <cell id="B" radio="nr" arfcn="650688" pci="91">
-        <neighbor cell="A" radio="nr" arfcn="650688" pci="89"/>
-        <neighbor cell="Old" radio="nr" arfcn="650688" pci="92"/>
-      </cell>
-      <cell id="C" radio="nr" arfcn="650688" pci="92" fixed="pci">
-        <neighbor cell="B" radio="nr" arfcn="650688" pci="91"/>
-        <neighbor cell="Yard" radio="nr" arfcn="650688" pci="95"/>
-      </cell>
-    </station>
-    """
-  plan = """
-    <plan>
-      <pool radio="nr" arfcn="650688" from="90" to="119"/>
-      <outside cell="Macro" radio="lte" arfcn="1300" pci="77"/>
-    </plan>
-    """
-  expect_report("--propose out --retire Old", station, plan, 3, """
+  rest = "B=91 C=92* A-B C>B C>Yard=95 90..119 lte:1300 Macro=77^ A>Macro"
+  before = "nr:650688 A=89 {rest} nr:650688 A>Old=93 B>Old=92"
+  after = "nr:650688 A=90 {rest} B>C"
+  expect_proposal(before, after, "--retire Old", 3, """
     Audit of 3 cells and 7 neighbor entries: 6 findings
       confusion: B's neighbors C and Old (as listed) share PCI 92 on NR 650688
       one-way: C lists B, but B doesn't list C
@@ -1066,33 +887,27 @@ test "a cell can be retired under a plan" with scenarios {
 }
 
 test "a fixed list keeps its entry for a retired cell, and the report says why" with scenarios {
-  expect_proposal(
-    "A=1 K=2! A>Old=7 K>Old=7",
-    "A=1 K=2! K>Old=7",
-    3,
-    """
-      Audit of 2 cells and 2 neighbor entries: 2 findings
-        unknown: A lists Old, which is in no export
-        unknown: K lists Old, which is in no export
+  expect_proposal("A=1 K=2! A>Old=7 K>Old=7", "A=1 K=2! K>Old=7", "--retire Old", 3, """
+    Audit of 2 cells and 2 neighbor entries: 2 findings
+      unknown: A lists Old, which is in no export
+      unknown: K lists Old, which is in no export
 
-      Proposal: 1 change
-        A: remove the entry for Old
+    Proposal: 1 change
+      A: remove the entry for Old
 
-      Audit after the changes: 1 finding
-        unknown: K lists Old, which is in no export
+    Audit after the changes: 1 finding
+      unknown: K lists Old, which is in no export
 
-      Why they remain:
-        K keeps its neighbor list, because it's fixed
+    Why they remain:
+      K keeps its neighbor list, because it's fixed
 
-      """,
-    flag: "--retire Old",
-  )
+    """)
 }
 
 test "a name that can't be retired stops the run, with no report or change file" with scenarios {
   (typo, exported) = (
     `can't retire "yard": no entry gives that name`,
-    `can't retire "B": it's still in station Hall's export`,
+    `can't retire "B": it's still in station hall's export`,
   )
   (flags, message) = each(
     ("--retire Old --retire yard", typo),
@@ -1102,17 +917,17 @@ test "a name that can't be retired stops the run, with no report or change file"
     ("--plan plan.xml --retire Yard", `can't retire "Yard": it's an outside cell in the plan`),
   )
   with_tool(() => {
-    scenarios.write_file("hall.xml", lists_old_and_yard)
+    files = write_sketch(lists_old_and_yard)
     scenarios.write_file("plan.xml", "<plan>{outside("Yard")}</plan>")
-    expect run_command("--propose out {flags} hall.xml") == refusal(message)
+    expect run_command("--propose out {flags} {files}") == refusal(message)
     expect read_file("out") is none
   })
 }
 
 test "--retire needs --propose, and is in the help" with scenarios {
   with_tool(() => {
-    scenarios.write_file("hall.xml", lists_old_and_yard)
-    ran = run_command("--retire Old hall.xml")
+    files = write_sketch(lists_old_and_yard)
+    ran = run_command("--retire Old {files}")
     expect ran.exit_code == 2 and ran.stdout.is_empty()
     expect ran.stderr.contains("--retire needs --propose")
     expect run_command("--help").stdout.contains("--retire CELL")

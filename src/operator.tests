@@ -1,8 +1,8 @@
 // Does what the user does around a run: exports a network, and makes the changes in a change file.
 import ./go_xml { Element, GoXml }
-import ./network { Cell, Link, Network }
+import ./network { Cell, CellId, Link, Network }
 import ./radio { Radio, Signal }
-import ./sketch { DrawnPlan }
+import ./sketch { Pool }
 
 fn escaped(name: Str) -> Text {
   name.replace("&", "&amp;").replace("<", "&lt;").replace("'", "&apos;")
@@ -35,14 +35,14 @@ pub fn export_of(network: Network, station: Str) -> Text {
   xml + "</station>\n"
 }
 
-pub fn plan_of(drawn: DrawnPlan) -> Text {
+pub fn plan_of(pools: [Pool], outside: Map<CellId, Signal>) -> Text {
   var xml = "<plan>\n"
-  for pool in drawn.pools() {
+  for pool in pools {
     frequency = "radio='{pool.frequency.radio.name}' arfcn='{pool.frequency.arfcn}'"
     xml.add("<pool {frequency} from='{pool.from}' to='{pool.to}'/>\n")
   }
 
-  for id, signal in drawn.build().outside {
+  for id, signal in outside {
     xml.add("<outside cell='{escaped(id)}' {attributes(signal)}/>\n")
   }
 

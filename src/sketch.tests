@@ -1,31 +1,47 @@
 // Builds networks for the other tests.
 import ./network { Cell, CellId, Fixed, Link, Network }
 import ./plan { Plan }
-import ./radio { Frequency, Signal }
+import ./radio { Frequency, Radio, Signal }
 
 pub fn nr(pci: Int) -> Signal { Signal { radio: :nr, arfcn: 1, pci } }
 
-fn parse_pci(text: Str) -> Int { text.to_int() else panic("a bad PCI") }
+pub data Pool { frequency: Frequency, from: Int, to: Int }
 
-// Reads a sketch such as "a=1! b=2 a-b a>c=3", whose cells are all on one frequency.
+fn parse_number(text: Str) -> Int { text.to_int() else panic("a bad number") }
+
+// Reads a sketch such as "a=1! b=2 a-b a>c=3".
 //   a=1    cell a has PCI 1. With ! it's fixed, and with * only its PCI is.
 //   m=1^   m is an outside cell with PCI 1.
 //   a-b    a and b list each other.
 //   a>b    a lists b.
 //   a>b=3  a lists b with PCI 3.
 //   4..7   the plan has a pool of the PCIs from 4 to 7.
-pub fn sketch(text: Str) -> Network {
-  var network = Network.new(), plan = Plan.new()
+//   lte:9  the PCIs after this are on LTE 9. A sketch starts on NR 1.
+pub fn sketch(text: Str) -> Network { sketch_with_pools(text).0 }
+
+// Also returns the pools as they're written, since a Plan merges them.
+pub fn sketch_with_pools(text: Str) -> (Network, List<Pool>) {
+  var network = Network.new(), plan = Plan.new(), pools = List<Pool>()
+  var frequency = nr(0).frequency()
   for word in text.words() {
     (subject, value) = word.cut('=')
-    given = value.map(pci => nr(parse_pci(pci.trim_chars(ascii_set("!*^")))))
-    if subject.cut('-') is (a, some(b)) {
+    given = value.map(pci => Signal {
+      radio: frequency.radio,
+      arfcn: frequency.arfcn,
+      pci: parse_number(pci.trim_chars(ascii_set("!*^"))),
+    })
+
+    if word.cut(':') is (name, some(arfcn)) {
+      radio = Radio.from_name(name) else panic("a bad radio")
+      frequency = Frequency { radio, arfcn: parse_number(arfcn) }
+    } else if subject.cut('-') is (a, some(b)) {
       network.put_entry(Link { from: a, to: b }, network.cells[b].signal)
       network.put_entry(Link { from: b, to: a }, network.cells[a].signal)
     } else if subject.cut('>') is (from, some(to)) {
       network.put_entry(Link { from, to }, given else network.known_signal(to))
     } else if word.cut_text("..") is (from, some(to)) {
-      plan.add_pool(nr(0).frequency(), parse_pci(from), parse_pci(to))
+      pools.push(Pool { frequency, from: parse_number(from), to: parse_number(to) })
+      plan.add_pool(frequency, parse_number(from), parse_number(to))
       network.set_plan(plan)
     } else if word.has('^') {
       plan.outside[subject] = given else panic("no PCI")
@@ -43,7 +59,7 @@ pub fn sketch(text: Str) -> Network {
     }
   }
 
-  network
+  (network, pools)
 }
 
 // Generated networks have five cells and few signals, so that they often clash. The last two names
@@ -70,8 +86,6 @@ pub fn DrawnSignal.signal(self) -> Signal {
     :other_channel => Signal { ..nr(@pci), arfcn: 2 }
   }
 }
-
-pub data Pool { frequency: Frequency, from: Int, to: Int }
 
 // Generated pools are short, so that they often run out.
 pub type PoolLength = Int where 1 <= it <= 6
