@@ -1,27 +1,11 @@
 // These tests run the real main, and the real Go code, on a simulated machine.
 import server/scenarios { CommandResult, read_file, run_command }
+import ./command {
+  expect_proposal, export, outside, refusal, with_exports, with_tool, write_sketch,
+}
 import ./model
 import ./operator
-import ./sketch { DrawnNetwork, DrawnPlan, Station, sketch, sketch_with_pools }
-
-fn export(cell: Str, pci: Int, neighbor: Str, neighbor_pci: Int, fixed: Str = "false") -> Text {
-  """
-    <station id="hall-{cell}">
-      <cell id="{cell}" radio="nr" arfcn="1" pci="{pci}" fixed="{fixed}">
-        <neighbor cell="{neighbor}" radio="nr" arfcn="1" pci="{neighbor_pci}"/>
-      </cell>
-    </station>
-    """
-}
-
-fn with_tool(scene: fn()) {
-  scenarios.run(main, autostart: false, () => {
-    scenarios.write_file("a.xml", export("a", 1, "b", 2))
-    scenarios.write_file("b.xml", export("b", 2, "a", 1))
-    scenarios.write_file("b-clash.xml", export("b", 1, "a", 1))
-    scene()
-  })
-}
+import ./sketch { DrawnNetwork, DrawnPlan, Station, sketch }
 
 const clash_report = """
   Audit of 2 cells and 2 neighbor entries: 2 findings
@@ -30,48 +14,22 @@ const clash_report = """
 
   """
 
-fn refusal(message: Str) -> CommandResult {
-  CommandResult { exit_code: 2, stderr: "cell-audit: {message}\n" }
-}
-
-// Writes a sketch to hall.xml, and its plan to plan.xml if it has one. Returns the arguments that
-// name those files.
-fn write_sketch(text: Str) -> Text {
-  (network, pools) = sketch_with_pools(text)
-  scenarios.write_file("hall.xml", operator.export_of(network, "hall"))
-  plan = network.plan else return "hall.xml"
-  scenarios.write_file("plan.xml", operator.plan_of(pools, plan.outside))
-  "--plan plan.xml hall.xml"
-}
-
-// Expects a proposal to print this report, and its change file to turn one sketch into the other by
-// just the changes in that report.
-fn expect_proposal(before: Str, after: Str, flags: Str, exit_code: u8, stdout: Str) {
-  scenarios.run(main, autostart: false, () => {
-    files = write_sketch(before)
-    expect run_command("--propose out {flags} {files}") == CommandResult { exit_code, stdout }
-    changed = operator.apply(sketch(before), read_file("out") else panic("no change file"))
-    expect changed == sketch(after)
-    expect stdout.contains(model.changes_section(sketch(before), changed) + "\n")
-  })
-}
-
 test "a sound network exits with 0" with scenarios {
-  with_tool(() => {
+  with_exports(() => {
     expect run_command("a.xml b.xml")
       == CommandResult { stdout: "Audit of 2 cells and 2 neighbor entries: 0 findings\n" }
   })
 }
 
 test "findings exit with 1, whatever the order of the exports" with scenarios {
-  with_tool(() => {
+  with_exports(() => {
     expect run_command("a.xml b-clash.xml") == CommandResult { exit_code: 1, stdout: clash_report }
     expect run_command("b-clash.xml a.xml") == CommandResult { exit_code: 1, stdout: clash_report }
   })
 }
 
 test "nothing is audited unless every export can be read" with scenarios {
-  with_tool(() => {
+  with_exports(() => {
     expect run_command("a.xml c.xml") == refusal("c.xml: no such file or folder")
     expect run_command("b.xml b-clash.xml")
       == refusal("b-clash.xml: line 2: <cell> repeats b, which station hall-b already has")
@@ -80,7 +38,7 @@ test "nothing is audited unless every export can be read" with scenarios {
 }
 
 test "a proposal is saved, and audited again" with scenarios {
-  with_tool(() => {
+  with_exports(() => {
     stdout = """
       {clash_report}
       Proposal: 3 changes
@@ -99,7 +57,7 @@ test "a proposal is saved, and audited again" with scenarios {
 }
 
 test "findings that the proposal leaves exit with 3" with scenarios {
-  with_tool(() => {
+  with_exports(() => {
     scenarios.write_file("b-fixed.xml", export("b", 1, "a", 1, fixed: "true"))
     expect run_command("--propose one a.xml b-fixed.xml").exit_code == 3
     expect run_command("--propose two a.xml b.xml").exit_code == 0
@@ -107,7 +65,7 @@ test "findings that the proposal leaves exit with 3" with scenarios {
 }
 
 test "unknown entries are removed only on request" with scenarios {
-  with_tool(() => {
+  with_exports(() => {
     expect run_command("--propose one a.xml").exit_code == 3
     expect run_command("--propose two --remove-unknown a.xml").exit_code == 1
     expect read_file("one")?.contains("<remove-neighbor") == false
@@ -185,7 +143,7 @@ test "two names are refused exactly if they differ and look the same" (
   second: (u8, u8),
   is_exported: (Bool, Bool),
 ) with scenarios {
-  scenarios.run(main, autostart: false, () => {
+  with_tool(() => {
     drawn = [first, second].map(((row, column)) => {
       look = Int(row) % spellings.size
       (look, "{spellings[look][Int(column) % spellings[look].size]}")
@@ -211,7 +169,7 @@ test "two names are refused exactly if they differ and look the same" (
 }
 
 test "an export that's taken for the change file isn't overwritten" with scenarios {
-  with_tool(() => {
+  with_exports(() => {
     ran = run_command("--propose a.xml b.xml")
     expect ran.exit_code == 2
     expect ran.stderr == "cell-audit: can't write the change file: a.xml: it already exists\n"
@@ -220,11 +178,11 @@ test "an export that's taken for the change file isn't overwritten" with scenari
 }
 
 test "whatever fails, the change file is whole or absent" with scenarios {
-  with_tool(() => scenarios.check_all_or_nothing("--propose out a.xml b.xml"))
+  with_exports(() => scenarios.check_all_or_nothing("--propose out a.xml b.xml"))
 }
 
 test "of two runs that write one change file, one is refused" with scenarios {
-  with_tool(
+  with_exports(
     () => scenarios.check_concurrent("--propose out a.xml b.xml", "--propose out a.xml b-clash.xml")
   )
 }
@@ -243,7 +201,7 @@ fn expect_as_the_model(
   remove_unknown: Bool,
   retired: [Text] = [],
 ) {
-  scenarios.run(main, autostart: false, () => {
+  with_tool(() => {
     before = drawn.build(plan)
     var files = write_exports(before)
     if plan is some(given) {
@@ -307,7 +265,7 @@ test "following the report's advice costs no entry for a cell whose export is mi
   drawn: DrawnNetwork,
   missing: Station,
 ) with scenarios {
-  scenarios.run(main, autostart: false, () => {
+  with_tool(() => {
     real = drawn.build()
     files = write_exports(real).filter(file => file != "{missing.name}.xml").join(" ")
     report = run_command("--propose one {files}").stdout
@@ -325,8 +283,6 @@ test "following the report's advice costs no entry for a cell whose export is mi
   })
 }
 
-fn outside(name: Str) -> Text { "<outside cell='{name}' radio='nr' arfcn='1' pci='9'/>" }
-
 test "a bad plan stops the run, with its file and line" with scenarios {
   alike = "look the same, but are spelled differently"
   (elements, problem) = each(
@@ -342,7 +298,7 @@ test "a bad plan stops the run, with its file and line" with scenarios {
     (outside("m 1") + outside("m\u{a0}1"), "m 1 in the plan and m&#xa0;1 in the plan {alike}"),
     ("text", "there's text outside a tag"),
   )
-  with_tool(() => {
+  with_exports(() => {
     scenarios.write_file("c.xml", export("c", 3, "G\u{a0}1", 9))
     scenarios.write_file("plan.xml", "<plan>\n{elements}</plan>")
     expect run_command("--plan plan.xml --propose out a.xml c.xml")
@@ -352,7 +308,7 @@ test "a bad plan stops the run, with its file and line" with scenarios {
 }
 
 test "a missing plan stops the run" with scenarios {
-  with_tool(() => {
+  with_exports(() => {
     expect run_command("--plan plan.xml a.xml") == refusal("plan.xml: no such file or folder")
   })
 }
@@ -365,7 +321,7 @@ test "a second --plan or --propose stops the run, so no file is passed over" wit
     ("--propose out --propose other a.xml", "--propose"),
     ("--propose=out a.xml --propose=out", "--propose"),
   )
-  with_tool(() => {
+  with_exports(() => {
     scenarios.write_file("outside.xml", "<plan>{outside("b")}</plan>")
     scenarios.write_file("pools.xml", "<plan><pool radio='nr' arfcn='1' from='0' to='9'/></plan>")
     ran = run_command(flags)
@@ -378,7 +334,7 @@ test "a second --plan or --propose stops the run, so no file is passed over" wit
 test "a pool on a frequency with no exported cell gets one warning" with scenarios {
   pool = "<pool radio='nr' arfcn='650686' from='90' to='119'/>"
   macro = "<outside cell='Macro' radio='nr' arfcn='650686' pci='90'/>"
-  with_tool(() => {
+  with_exports(() => {
     scenarios.write_file("plan.xml", "<plan>{pool}{each("", pool, macro)}</plan>")
     expect run_command("--plan plan.xml a.xml b.xml") == CommandResult {
       stdout: "Audit of 2 cells and 2 neighbor entries: 0 findings\n",
@@ -409,7 +365,7 @@ test "a run that's stopped gives its error and no warnings" with scenarios {
     ("--propose out --retire Old", `can't retire "Old": no entry gives that name`),
     ("--propose b.xml", "can't write the change file: b.xml: it already exists"),
   )
-  with_tool(() => {
+  with_exports(() => {
     scenarios.write_file("yard.xml", "<station id='Yard'/>")
     scenarios.write_file("plan.xml", "<plan><pool radio='lte' arfcn='1' from='0' to='9'/></plan>")
     ran = run_command("--plan plan.xml yard.xml a.xml {flags}")
