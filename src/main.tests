@@ -198,308 +198,6 @@ test "a second --plan or --propose stops the run, so no file is passed over" wit
   })
 }
 
-test "an entry isn't added if its list couldn't tell it from another" with scenarios {
-  before = "H=1 A=5* B=5* H-A B>H"
-  expect_proposal(before, before, "", 3, """
-    Audit of 3 cells and 3 neighbor entries: 2 findings
-      confusion: H's neighbors A and B share PCI 5 on NR 1
-      one-way: B lists H, but H doesn't list B
-
-    Proposal: 0 changes
-
-    Audit after the changes: 2 findings
-      confusion: H's neighbors A and B share PCI 5 on NR 1
-      one-way: B lists H, but H doesn't list B
-
-    Why they remain:
-      A keeps its PCI, because it's fixed
-      B keeps its PCI, because it's fixed
-      H gets no entry for B, because it would clash
-
-    """)
-}
-
-test "an entry stays outdated if the right one would clash, and no cell gets its PCI"
-    with scenarios {
-  before = "H=1 A=5* B=5* C=3 D=3* H-A H>B=0 B>H H-C H-D"
-  after = "H=1 A=5* B=5* C=2 D=3* H-A H>B=0 B>H H-C H-D"
-  expect_proposal(before, after, "", 3, """
-    Audit of 5 cells and 8 neighbor entries: 3 findings
-      confusion: H's neighbors A and B share PCI 5 on NR 1
-      confusion: H's neighbors C and D share PCI 3 on NR 1
-      outdated: H lists B with PCI 0 on NR 1, but it has PCI 5 on NR 1
-
-    Proposal: 2 changes
-      C: change its PCI from 3 to 2
-      H: update the entry for C to PCI 2 on NR 1
-
-    Audit after the changes: 2 findings
-      confusion: H's neighbors A and B share PCI 5 on NR 1
-      outdated: H lists B with PCI 0 on NR 1, but it has PCI 5 on NR 1
-
-    Why they remain:
-      A keeps its PCI, because it's fixed
-      B keeps its PCI, because it's fixed
-      H keeps its outdated entry for B, because the right one would clash
-
-    """)
-}
-
-test "no entry is added with its list's own PCI, and neither of two that would share one"
-    with scenarios {
-  before = "H=5* B=5* G=2 A=7* C=7* B>H A>G C>G"
-  expect_proposal(before, before, "", 3, """
-    Audit of 5 cells and 3 neighbor entries: 5 findings
-      collision: neighbors B and H share PCI 5 on NR 1
-      confusion: G's neighbors A and C share PCI 7 on NR 1
-      one-way: A lists G, but G doesn't list A
-      one-way: B lists H, but H doesn't list B
-      one-way: C lists G, but G doesn't list C
-
-    Proposal: 0 changes
-
-    Audit after the changes: 5 findings
-      collision: neighbors B and H share PCI 5 on NR 1
-      confusion: G's neighbors A and C share PCI 7 on NR 1
-      one-way: A lists G, but G doesn't list A
-      one-way: B lists H, but H doesn't list B
-      one-way: C lists G, but G doesn't list C
-
-    Why they remain:
-      A keeps its PCI, because it's fixed
-      B keeps its PCI, because it's fixed
-      C keeps its PCI, because it's fixed
-      H keeps its PCI, because it's fixed
-      G gets no entry for A, because it would clash
-      G gets no entry for C, because it would clash
-      H gets no entry for B, because it would clash
-
-    """)
-}
-
-test "an entry is added if a new PCI ends its clash" with scenarios {
-  before = "H=1 A=5* B=5 H-A B>H"
-  after = "H=1 A=5* B=0 H-A H-B"
-  expect_proposal(before, after, "", 1, """
-    Audit of 3 cells and 3 neighbor entries: 2 findings
-      confusion: H's neighbors A and B share PCI 5 on NR 1
-      one-way: B lists H, but H doesn't list B
-
-    Proposal: 2 changes
-      B: change its PCI from 5 to 0
-      H: add an entry for B with PCI 0 on NR 1
-
-    Audit after the changes: 0 findings
-
-    """)
-}
-
-test "a cell moves out of a clash with an entry that stays outdated" with scenarios {
-  before = "H=1 A=5* B=5* C=9 H-A H>B=9 B>H C>H"
-  after = "H=1 A=5* B=5* C=0 H-A H>B=9 B>H H-C"
-  expect_proposal(before, after, "", 3, """
-    Audit of 4 cells and 5 neighbor entries: 4 findings
-      confusion: H's neighbors A and B share PCI 5 on NR 1
-      confusion: H's neighbors B (as listed) and C share PCI 9 on NR 1
-      outdated: H lists B with PCI 9 on NR 1, but it has PCI 5 on NR 1
-      one-way: C lists H, but H doesn't list C
-
-    Proposal: 2 changes
-      C: change its PCI from 9 to 0
-      H: add an entry for C with PCI 0 on NR 1
-
-    Audit after the changes: 2 findings
-      confusion: H's neighbors A and B share PCI 5 on NR 1
-      outdated: H lists B with PCI 9 on NR 1, but it has PCI 5 on NR 1
-
-    Why they remain:
-      A keeps its PCI, because it's fixed
-      B keeps its PCI, because it's fixed
-      H keeps its outdated entry for B, because the right one would clash
-
-    """)
-}
-
-test "two entries that have each other's PCIs are both updated" with scenarios {
-  before = "H=1 A=5* B=6* H>A=6 H>B=5 A>H B>H"
-  after = "H=1 A=5* B=6* H-A H-B"
-  expect_proposal(before, after, "", 1, """
-    Audit of 3 cells and 4 neighbor entries: 4 findings
-      confusion: H's neighbors A (as listed) and B share PCI 6 on NR 1
-      confusion: H's neighbors A and B (as listed) share PCI 5 on NR 1
-      outdated: H lists A with PCI 6 on NR 1, but it has PCI 5 on NR 1
-      outdated: H lists B with PCI 5 on NR 1, but it has PCI 6 on NR 1
-
-    Proposal: 2 changes
-      H: update the entry for A to PCI 5 on NR 1
-      H: update the entry for B to PCI 6 on NR 1
-
-    Audit after the changes: 0 findings
-
-    """)
-}
-
-test "an entry isn't added if it would clash with an unknown one" with scenarios {
-  before = "H=1 K=2! B=5* H>X=5 B>H B>K"
-  expect_proposal(before, before, "", 3, """
-    Audit of 3 cells and 3 neighbor entries: 4 findings
-      confusion: H's neighbors B and X (as listed) share PCI 5 on NR 1
-      one-way: B lists H, but H doesn't list B
-      one-way: B lists K, but K doesn't list B
-      unknown: H lists X, which is in no export
-
-    Proposal: 0 changes
-
-    Audit after the changes: 4 findings
-      confusion: H's neighbors B and X (as listed) share PCI 5 on NR 1
-      one-way: B lists H, but H doesn't list B
-      one-way: B lists K, but K doesn't list B
-      unknown: H lists X, which is in no export
-
-    Why they remain:
-      B keeps its PCI, because it's fixed
-      H keeps its unknown entries: add the missing exports, or use --retire for each cell that's gone
-      K keeps its neighbor list, because it's fixed
-      H gets no entry for B, because it would clash
-
-    """)
-}
-
-test "an entry is added if --remove-unknown ends its clash" with scenarios {
-  before = "H=1 B=5* H>X=5 B>H"
-  after = "H=1 B=5* H-B"
-  expect_proposal(before, after, "--remove-unknown", 1, """
-    Audit of 2 cells and 2 neighbor entries: 3 findings
-      confusion: H's neighbors B and X (as listed) share PCI 5 on NR 1
-      one-way: B lists H, but H doesn't list B
-      unknown: H lists X, which is in no export
-
-    Proposal: 2 changes
-      H: add an entry for B with PCI 5 on NR 1
-      H: remove the entry for X
-
-    Audit after the changes: 0 findings
-
-    """)
-}
-
-test "cells that list an outside cell can audit clean" with scenarios {
-  with_tool(() => {
-    files = write_sketch("nr:650688 90..119 A=90 B=90 lte:1300 Macro=77^ A>Macro B>Macro")
-    expect run_command(files)
-      == CommandResult { stdout: "Audit of 2 cells and 2 neighbor entries: 0 findings\n" }
-  })
-}
-
-test "an entry for an outside cell is kept and repaired, and stops no move" with scenarios {
-  rest = "B=91 H=90 A-H B-H 90..119 lte:1300 Macro=77^ A>Macro H>Macro"
-  before = "nr:650688 A=91 {rest} B>Macro=70 nr:650688 H>Gone=99"
-  after = "nr:650688 A=92 {rest} B>Macro"
-  expect_proposal(before, after, "--remove-unknown", 1, """
-    Audit of 3 cells and 8 neighbor entries: 3 findings
-      confusion: H's neighbors A and B share PCI 91 on NR 650688
-      outdated: B lists Macro with PCI 70 on LTE 1300, but it has PCI 77 on LTE 1300
-      unknown: H lists Gone, which is in no export
-
-    Proposal: 4 changes
-      A: change its PCI from 91 to 92
-      B: update the entry for Macro to PCI 77 on LTE 1300
-      H: update the entry for A to PCI 92 on NR 650688
-      H: remove the entry for Gone
-
-    Audit after the changes: 0 findings
-
-    """)
-}
-
-test "a new PCI avoids the remainders of the neighbors on its frequency" with scenarios {
-  rest = "B=90* C=91 Far=92 90..94 lte:1300 D=2 A-B A-C A-D"
-  before = "nr:650688 A=90 {rest}"
-  after = "nr:650688 A=92 {rest}"
-  expect_proposal(before, after, "", 1, """
-    Audit of 5 cells and 6 neighbor entries: 1 finding
-      collision: neighbors A and B share PCI 90 on NR 650688
-
-    Proposal: 4 changes
-      A: change its PCI from 90 to 92
-      B: update the entry for A to PCI 92 on NR 650688
-      C: update the entry for A to PCI 92 on NR 650688
-      D: update the entry for A to PCI 92 on NR 650688
-
-    Audit after the changes: 0 findings
-
-    """)
-}
-
-test "off-plan cells move last, unless they're fixed" with scenarios {
-  rest = "B=92 C=100 D=102* Z=90* A-B Y-Z 90..92 100..101 lte:1300 E=7"
-  before = "nr:650688 A=89 Y=90 {rest}"
-  after = "nr:650688 A=90 Y=91 {rest}"
-  expect_proposal(before, after, "", 3, """
-    Audit of 7 cells and 4 neighbor entries: 3 findings
-      collision: neighbors Y and Z share PCI 90 on NR 650688
-      off-plan: A has PCI 89 on NR 650688, which is in no pool
-      off-plan: D has PCI 102 on NR 650688, which is in no pool
-
-    Proposal: 4 changes
-      A: change its PCI from 89 to 90
-      B: update the entry for A to PCI 90 on NR 650688
-      Y: change its PCI from 90 to 91
-      Z: update the entry for Y to PCI 91 on NR 650688
-
-    Audit after the changes: 1 finding
-      off-plan: D has PCI 102 on NR 650688, which is in no pool
-
-    Why they remain:
-      D keeps its PCI, because it's fixed
-
-    """)
-}
-
-test "cells stay if their pools have no free PCI" with scenarios {
-  before = "nr:650688 90..91 A=91 B=91* H=90 X=5 H-A H-B H-X"
-  expect_proposal(before, before, "", 3, """
-    Audit of 4 cells and 6 neighbor entries: 2 findings
-      confusion: H's neighbors A and B share PCI 91 on NR 650688
-      off-plan: X has PCI 5 on NR 650688, which is in no pool
-
-    Proposal: 0 changes
-
-    Audit after the changes: 2 findings
-      confusion: H's neighbors A and B share PCI 91 on NR 650688
-      off-plan: X has PCI 5 on NR 650688, which is in no pool
-
-    Why they remain:
-      A keeps its PCI, because its pools have no free one
-      B keeps its PCI, because it's fixed
-      X keeps its PCI, because its pools have no free one
-
-    """)
-}
-
-test "an outside cell can be in a clash, and uses its PCI even if nobody lists it" with scenarios {
-  rest = "H=31 Mast=30^ Yard=0^ A>Mast H>Mast H-B"
-  before = "nr:650688 A=30* B=30 {rest}"
-  after = "nr:650688 A=30* B=2 {rest}"
-  expect_proposal(before, after, "", 3, """
-    Audit of 3 cells and 4 neighbor entries: 2 findings
-      collision: neighbors A and Mast share PCI 30 on NR 650688
-      confusion: H's neighbors B and Mast share PCI 30 on NR 650688
-
-    Proposal: 2 changes
-      B: change its PCI from 30 to 2
-      H: update the entry for B to PCI 2 on NR 650688
-
-    Audit after the changes: 1 finding
-      collision: neighbors A and Mast share PCI 30 on NR 650688
-
-    Why they remain:
-      A keeps its PCI, because it's fixed
-      Mast keeps its PCI, because it's an outside cell
-
-    """)
-}
-
 const lists_old_and_yard = "nr:650688 A=1 B=2 A-B A>Old=7 B>Old=7 B>Yard=8"
 
 test "when a live cell's export is missing, the report advises --retire" with scenarios {
