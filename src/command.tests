@@ -6,6 +6,12 @@ import ./model
 import ./operator
 import ./sketch { sketch, sketch_with_pools }
 
+pub const no_changes = """
+  <?xml version="1.0" encoding="UTF-8"?>
+  <changes></changes>
+
+  """
+
 // A station with one cell, which has one entry.
 pub fn export(cell: Str, pci: Int, neighbor: Str, neighbor_pci: Int, fixed: Str = "false") -> Text {
   """

@@ -1,7 +1,7 @@
 // The command's options and exit codes, and how it saves the change file. The other tests of the
 // whole command are in the main_*.tests, by subject.
 import server/scenarios { CommandResult, read_file, run_command }
-import ./command { export, outside, with_exports }
+import ./command { export, no_changes, outside, with_exports, with_tool, write_sketch }
 
 const clash_report = """
   Audit of 2 cells and 2 neighbor entries: 2 findings
@@ -48,6 +48,43 @@ test "findings that the proposal leaves exit with 3" with scenarios {
     scenarios.write_file("b-fixed.xml", export("b", 1, "a", 1, fixed: "true"))
     expect run_command("--propose one a.xml b-fixed.xml").exit_code == 3
     expect run_command("--propose two a.xml b.xml").exit_code == 0
+  })
+}
+
+test "cells that a fixed cell lists keep their clash, and the change file is empty" with scenarios {
+  stdout = """
+    Audit of 3 cells and 4 neighbor entries: 1 finding
+      confusion: K's neighbors A and B share PCI 5 on NR 650688
+
+    Proposal: 0 changes
+
+    Audit after the changes: 1 finding
+      confusion: K's neighbors A and B share PCI 5 on NR 650688
+
+    Why they remain:
+      A keeps its PCI, because the fixed cell K lists it
+      B keeps its PCI, because the fixed cell K lists it
+
+    """
+  with_tool(() => {
+    files = write_sketch("nr:650688 K=1! A=5 B=5 K-A K-B")
+    expect run_command("--propose out {files}") == CommandResult { exit_code: 3, stdout }
+    expect read_file("out") == no_changes
+  })
+}
+
+test "an earlier change file stays as it was, and only the first audit is printed" with scenarios {
+  stdout = """
+    Audit of 2 cells and 1 neighbor entry: 1 finding
+      one-way: A lists B, but B doesn't list A
+
+    """
+  stderr = "cell-audit: can't write the change file: out: it already exists\n"
+  with_tool(() => {
+    files = write_sketch("nr:650688 A=1 B=2 A>B")
+    scenarios.write_file("out", "<changes></changes>\n")
+    expect run_command("--propose out {files}") == CommandResult { exit_code: 2, stdout, stderr }
+    expect read_file("out") == "<changes></changes>\n"
   })
 }
 

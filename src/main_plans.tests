@@ -50,6 +50,22 @@ test "a new PCI avoids the remainders of the neighbors on its frequency" with sc
     """)
 }
 
+test "even an empty plan makes a new PCI avoid its neighbors' remainders" with scenarios {
+  rest = "B=0* C=1 Far=2 A-B A-C plan"
+  expect_proposal("nr:650688 A=0 {rest}", "nr:650688 A=5 {rest}", "", 1, """
+    Audit of 4 cells and 4 neighbor entries: 1 finding
+      collision: neighbors A and B share PCI 0 on NR 650688
+
+    Proposal: 3 changes
+      A: change its PCI from 0 to 5
+      B: update the entry for A to PCI 5 on NR 650688
+      C: update the entry for A to PCI 5 on NR 650688
+
+    Audit after the changes: 0 findings
+
+    """)
+}
+
 test "off-plan cells move last, unless they're fixed" with scenarios {
   rest = "B=92 C=100 D=102* Z=90* A-B Y-Z 90..92 100..101 lte:1300 E=7"
   before = "nr:650688 A=89 Y=90 {rest}"

@@ -1,8 +1,57 @@
-// Which exports, plans and names stop a run.
+// Which exports, plans and names are read, and which stop a run.
 import server/scenarios { CommandResult, read_file, run_command }
-import ./command { export, outside, refusal, with_exports, with_tool }
+import ./command { export, no_changes, outside, refusal, with_exports, with_tool }
 import ./operator
 import ./sketch { sketch }
+
+// The spellings in one row look the same.
+const spellings: List<List<Text>> = [
+  ["Gård 1", "Ga\u{30a}rd 1", "Gård\u{a0}1", "Gård  1", "G\u{ad}ård 1", "Gård 1\u{200b}"],
+  ["Å", "A\u{30a}", "\u{212b}", "\u{feff}Å"],
+  ["Gard 1"],
+  ["gård 1"],
+  ["Gård1"],
+]
+
+test "a station may be spread over several files" with scenarios {
+  (first, second) =
+    (sketch("nr:650688 A=1 A>B=2 A>C=2"), sketch("nr:650688 B=2 B>A=1 lte:1300 C=2"))
+  stdout = """
+    Audit of 3 cells and 3 neighbor entries: 3 findings
+      confusion: A's neighbors B and C (as listed) share PCI 2 on NR 650688
+      outdated: A lists C with PCI 2 on NR 650688, but it has PCI 2 on LTE 1300
+      one-way: A lists C, but C doesn't list A
+
+    """
+  with_tool(() => {
+    scenarios.write_file("a.xml", operator.export_of(first, "hall"))
+    scenarios.write_file("b.xml", operator.export_of(second, "hall"))
+    expect run_command("b.xml a.xml") == CommandResult { exit_code: 1, stdout }
+  })
+}
+
+test "US-ASCII is read, and comments, namespaces, xsi:type and xsi:nil are ignored" with scenarios {
+  opening = """
+    <?xml version="1.0" encoding="US-ASCII"?>
+    <!-- nightly export -->
+    <station xmlns="urn:cells" xmlns:xsi="http://www.w3.org/2001/XMLSchema-instance"
+      xsi:type="Station" xsi:nil="false"
+    """
+  stdout = """
+    Audit of 2 cells and 2 neighbor entries: 0 findings
+
+    Proposal: 0 changes
+
+    Audit after the changes: 0 findings
+
+    """
+  with_tool(() => {
+    plain = operator.export_of(sketch("nr:650688 A=1 B=2 A-B"), "hall")
+    scenarios.write_file("hall.xml", plain.replace("<station", opening))
+    expect run_command("--propose out hall.xml") == CommandResult { stdout }
+    expect read_file("out") == no_changes
+  })
+}
 
 test "nothing is audited unless every export can be read" with scenarios {
   with_exports(() => {
@@ -98,14 +147,17 @@ test "an å that's written in two ways is refused, so it costs no entries" with 
   })
 }
 
-// The spellings in one row look the same.
-const spellings: List<List<Text>> = [
-  ["Gård 1", "Ga\u{30a}rd 1", "Gård\u{a0}1", "Gård  1", "G\u{ad}ård 1", "Gård 1\u{200b}"],
-  ["Å", "A\u{30a}", "\u{212b}", "\u{feff}Å"],
-  ["Gard 1"],
-  ["gård 1"],
-  ["Gård1"],
-]
+test "a no-break space for a space is refused, so it costs no entries" with scenarios {
+  with_tool(() => {
+    dock = "<station id='Dock'><cell id='Dock 2' radio='nr' arfcn='1' pci='2'/></station>"
+    scenarios.write_file("one.xml", export("A", 1, "Dock\u{a0}2", 2))
+    scenarios.write_file("two.xml", dock)
+    names = "Dock 2 in station Dock and Dock&#xa0;2 in station hall-A"
+    expect run_command("--propose out --remove-unknown one.xml two.xml")
+      == refusal("{names} look the same, but are spelled differently")
+    expect read_file("out") is none
+  })
+}
 
 test "two names are refused exactly if they differ and look the same" (
   first: (u8, u8),

@@ -197,6 +197,34 @@ test "a fixed list keeps its entry for a retired cell, and the report says why" 
     """)
 }
 
+test "a fixed list keeps that entry even when its neighbor's goes" with scenarios {
+  after = "nr:650688 A=1 K=2! A-K K>Old=7"
+  expect_proposal("{after} A>Old=7", after, "--retire Old", 3, """
+    Audit of 2 cells and 4 neighbor entries: 2 findings
+      unknown: A lists Old, which is in no export
+      unknown: K lists Old, which is in no export
+
+    Proposal: 1 change
+      A: remove the entry for Old
+
+    Audit after the changes: 1 finding
+      unknown: K lists Old, which is in no export
+
+    Why they remain:
+      K keeps its neighbor list, because it's fixed
+
+    """)
+}
+
+test "an exported cell can't be retired, even from a sound network" with scenarios {
+  with_tool(() => {
+    files = write_sketch("nr:650688 A=1 B=2 A-B")
+    expect run_command("--propose out --retire B {files}")
+      == refusal(`can't retire "B": it's still in station hall's export`)
+    expect read_file("out") is none
+  })
+}
+
 test "a name that can't be retired stops the run, with no report or change file" with scenarios {
   (typo, exported) = (
     `can't retire "yard": no entry gives that name`,

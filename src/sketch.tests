@@ -16,6 +16,7 @@ fn parse_number(text: Str) -> Int { text.to_int() else panic("a bad number") }
 //   a>b    a lists b.
 //   a>b=3  a lists b with PCI 3.
 //   4..7   the plan has a pool of the PCIs from 4 to 7.
+//   plan   there's a plan, even if it has no pool or outside cell.
 //   lte:9  the PCIs after this are on LTE 9. A sketch starts on NR 1.
 pub fn sketch(text: Str) -> Network { sketch_with_pools(text).0 }
 
@@ -42,6 +43,8 @@ pub fn sketch_with_pools(text: Str) -> (Network, List<Pool>) {
     } else if word.cut_text("..") is (from, some(to)) {
       pools.push(Pool { frequency, from: parse_number(from), to: parse_number(to) })
       plan.add_pool(frequency, parse_number(from), parse_number(to))
+      network.set_plan(plan)
+    } else if word == "plan" {
       network.set_plan(plan)
     } else if word.has('^') {
       plan.outside[subject] = given else panic("no PCI")
