@@ -1,4 +1,5 @@
 import ./network { Cell }
+import ./removal { Removal }
 import ./repair { repair }
 import ./sketch { DrawnNetwork, nr, sketch }
 
@@ -13,7 +14,7 @@ test "each kind of difference is a change" {
 
 test "making the changes gives the repaired network" (drawn: DrawnNetwork, remove_unknown: Bool) {
   var network = drawn.build()
-  after = repair(network, remove_unknown)
+  after = repair(network, Removal(remove_unknown))
   changes = between(network, after)
   expect Set.of(changes.map(change => change.place())).size == changes.size
   for change in changes {

@@ -5,6 +5,7 @@ import ./contested { are_contested, contested_signals, holds }
 import ./network { CellId, Link, Network }
 import ./promises { can_repair_together, is_safe_change, needs_repair, writes_only_working_entries }
 import ./radio { Signal }
+import ./removal { Removal }
 
 // Returns the outdated and missing entries that can be made right without a clash, once all of them
 // are. The cells in `movable` are expected to get out of any clash, so they're in nobody's way.
@@ -127,22 +128,21 @@ pub proof fn clear_repairs_work(
   claim writes_only_working_entries(before, after)
 }
 
-// Removes the entries for all unknown cells, or just the retired ones, from every list that isn't
-// fixed.
-pub fn remove_unknown(edit network: Network, all: Bool, retired: Set<CellId>) {
+// Removes the unknown entries that were asked for, from every list that isn't fixed.
+pub fn prune(edit network: Network, removal: Removal) {
   claim is_safe_change(old network, network)
   claim identical(network.cells, old network.cells)
   claim every link: Link {
     if network.is_known(link.to)
         or network.is_list_fixed(link.from)
-        or not (all or retired.has(link.to)) {
+        or not removal.covers(link.to) {
       network.entries.get(link) == (old network).entries.get(link)
     } else {
       not network.entries.has(link)
     }
   }
 
-  unknown = audit.unknown_entries(network).filter(link => all or retired.has(link.to))
+  unknown = audit.unknown_entries(network).filter(link => removal.covers(link.to))
   for done, link in unknown {
     invariant every other: Link {
       if unknown[..done].has(other) and not network.is_list_fixed(other.from) {

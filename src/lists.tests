@@ -32,6 +32,6 @@ test "a cell that's expected to move holds up no repair" {
 
 test "unknown entries are removed, except from a fixed cell" {
   var network = sketch("a=1! b=2 a-b a>gone=7 b>gone=7")
-  remove_unknown(edit network, all: true, retired: Set())
+  prune(edit network, :all_unknown)
   expect network == sketch("a=1! b=2 a-b a>gone=7")
 }

@@ -11,6 +11,7 @@ import ./names
 import ./network { CellId, Network }
 import ./plan_file
 import ./proposal { propose }
+import ./removal { Removal }
 import ./report
 import ./retirement { can_retire }
 import ./warnings
@@ -137,7 +138,7 @@ fn print(text: Str) {
 
 fn run(options: Options, network: Network) -> Outcome {
   spec first_report = report.of_audit(network, audit(network))
-  spec proposed = propose(network, options.remove_unknown, Set.of(options.retire))
+  spec proposed = propose(network, Removal(options.remove_unknown, options.retire))
 
   // Nothing is saved but the change file for the proposal that the user asked for.
   claim if options.propose is none { io.save_new never called }
@@ -178,14 +179,13 @@ fn run(options: Options, network: Network) -> Outcome {
       }
   }
 
-  retired = Set.of(options.retire)
-  problems = retirement.problems(network, retired)
+  problems = retirement.problems(network, Set.of(options.retire))
   if not problems.is_empty() { fail Failure { message: problems.join("; ") } }
 
   findings = audit(network)
   print(report.of_audit(network, findings))
   if options.propose is some(file) {
-    proposal = propose(network, options.remove_unknown, retired)
+    proposal = propose(network, Removal(options.remove_unknown, options.retire))
     io.save_new(file.path(), change_file.render(network, proposal.changes)) catch e {
       fail Failure { message: "can't write the change file: {e.unquoted()}" }
     }

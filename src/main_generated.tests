@@ -5,6 +5,7 @@ import ./model
 import ./network { Network }
 import ./operator
 import ./proposal { propose }
+import ./removal { Removal }
 import ./sketch { DrawnNetwork, DrawnPlan, Station }
 
 // Returns the files' names, in order.
@@ -45,7 +46,8 @@ fn expect_as_the_model(
     }
 
     after = operator.apply(before, read_file("one") else panic("no change file"))
-    expect after == propose(model.without_retired(before, Set.of(retired)), remove_unknown).after
+    pruned = model.without_retired(before, Set.of(retired))
+    expect after == propose(pruned, Removal(remove_unknown)).after
     expect ran == CommandResult {
       exit_code: if model.finding_lines(after).is_empty() { first_code } else { 3 },
       stdout: "{first_report}\n{model.proposal_report(before, after)}",

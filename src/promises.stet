@@ -3,6 +3,7 @@ import ./audit { is_off_plan, is_one_way, is_outdated, is_sound, is_unknown }
 import ./clashes { collides, confuses, is_in_clash }
 import ./network { CellId, Link, Network }
 import ./radio { Signal }
+import ./removal { Removal }
 
 pub spec fn is_safe_change(before: Network, after: Network) -> Bool {
   updates_every_entry(before, after)
@@ -167,15 +168,14 @@ pub spec fn can_repair_together(network: Network, links: [Link]) -> Bool {
 }
 
 // An entry for an unknown cell goes exactly if that was asked for, and its list may change.
-pub spec fn removes_unknown_on_request(
-  before: Network,
-  after: Network,
-  all: Bool,
-  retired: Set<CellId>,
-) -> Bool {
+pub spec fn removes_unknown_on_request(before: Network, after: Network, removal: Removal) -> Bool {
   every link: Link {
     if is_unknown(before, link) {
-      is_asked = all or retired.has(link.to)
+      is_asked = match removal {
+        :all_unknown => true
+        :retired(cells) => cells.has(link.to)
+      }
+
       after.entries.has(link) == (not is_asked or before.is_list_fixed(link.from))
     }
   }

@@ -3,21 +3,18 @@ import ./audit { Findings, are_the_findings, audit, is_sound }
 import ./changes { Change, is_difference }
 import ./network { CellId, Link, Network }
 import ./promises { are_lists_mended, can_hand_over, is_safe_change, removes_unknown_on_request }
+import ./removal { Removal, no_removal }
 import ./renumber { can_resolve }
 import ./repair { repair }
 
 pub data Proposal { changes: List<Change>, after: Network, remaining: Findings }
 
-pub fn propose(
-  before: Network,
-  remove_unknown: Bool = false,
-  retired: Set<CellId> = Set(),
-) -> Proposal {
+pub fn propose(before: Network, removal: Removal = no_removal) -> Proposal {
   claim is_safe_change(before, result.after)
   claim promises.writes_only_working_entries(before, result.after)
   claim promises.leaves_no_repair(result.after)
   claim are_lists_mended(result.after) by { promises.no_repair_left_means_mended(result.after) }
-  claim removes_unknown_on_request(before, result.after, remove_unknown, retired)
+  claim removes_unknown_on_request(before, result.after, removal)
   claim every id: CellId { not can_resolve(result.after, id) }
   claim result.changes == changes.between(before, result.after)
   claim result.remaining == audit(result.after)
@@ -54,10 +51,14 @@ pub fn propose(
     promises.safe_changes_strand_no_cart(before, result.after)
   }
 
-  claim remove_unknown
-    or every link, _ in before.entries { result.after.entries.has(link) or retired.has(link.to) }
-  claim remove_unknown or every change in result.changes {
-    if change is :entry(link, _, none) { retired.has(link.to) }
+  claim if removal is :retired(cells) {
+    every link, _ in before.entries { result.after.entries.has(link) or cells.has(link.to) }
+  }
+
+  claim if removal is :retired(cells) {
+    every change in result.changes {
+      if change is :entry(link, _, none) { cells.has(link.to) }
+    }
   }
 
   claim if is_sound(before) { result.changes.is_empty() and is_sound(result.after) } by {
@@ -65,6 +66,6 @@ pub fn propose(
     if result.changes.first() is some(change) { prove is_difference(before, result.after, change) }
   }
 
-  after = repair(before, remove_unknown, retired)
+  after = repair(before, removal)
   Proposal { changes: changes.between(before, after), remaining: audit(after), after }
 }

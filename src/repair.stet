@@ -8,6 +8,7 @@ import ./promises {
   working_entries_add_up, writes_only_working_entries,
 }
 import ./radio { Signal }
+import ./removal { Removal, no_removal }
 import ./renumber { can_resolve, renumber }
 
 // In a tight pool, each attempt can leave another cell without a PCI, hundreds of times over. After
@@ -15,19 +16,15 @@ import ./renumber { can_resolve, renumber }
 // frequency that has a pool. That may repair less, so don't lower it without need.
 const hopeful_attempts = 50
 
-pub fn repair(
-  before: Network,
-  remove_unknown: Bool = false,
-  retired: Set<CellId> = Set(),
-) -> Network {
+pub fn repair(before: Network, removal: Removal = no_removal) -> Network {
   claim is_safe_change(before, result)
   claim writes_only_working_entries(before, result)
   claim leaves_no_repair(result)
-  claim removes_unknown_on_request(before, result, remove_unknown, retired)
+  claim removes_unknown_on_request(before, result, removal)
   claim every id: CellId { not can_resolve(result, id) }
 
   var pruned = copy before
-  lists.remove_unknown(edit pruned, all: remove_unknown, retired)
+  lists.prune(edit pruned, removal)
 
   // The lists come first, since a clash that comes from a stale entry needs no new PCI. So a repair
   // may count on a cell moving out of its way. If that cell then finds no free PCI, start again,

@@ -40,14 +40,14 @@ test "a clash stays if ending it would change a fixed cell" {
 test "cells next to an unknown cell move only if it's removed" {
   network = sketch("a=0 b=0 a-b a>gone=7 b>gone=7")
   expect repair(network) == network
-  expect repair(network, remove_unknown: true) == sketch("a=1 b=0 a-b")
+  expect repair(network, :all_unknown) == sketch("a=1 b=0 a-b")
 }
 
 test "every entry for a retired cell goes, whatever it gives, and other unknown entries stay" {
   kept = "a=0 b=1 c=2 a-b b>lost=7"
   var before = sketch("{kept} a>gone=7 b>gone=8")
   before.put_entry(Link { from: "c", to: "gone" }, Signal { radio: :lte, arfcn: 2, pci: 9 })
-  expect repair(before, retired: Set.of(["gone"])) == sketch(kept)
+  expect repair(before, :retired(Set.of(["gone"]))) == sketch(kept)
 }
 
 test "an entry for a retired cell stops no move, holds no PCI and blocks no repair" {
@@ -58,18 +58,18 @@ test "an entry for a retired cell stops no move, holds no PCI and blocks no repa
     ("h=1 b=5* h>gone=5 b>h", "h=1 b=5* h-b"),
     ("a=0 b=0 a>gone=7 b>gone=7", "a=0 b=0"),
   )
-  expect repair(sketch(before), retired: Set.of(["gone"])) == sketch(after)
+  expect repair(sketch(before), :retired(Set.of(["gone"]))) == sketch(after)
 }
 
 test "a fixed list keeps its entry for a retired cell, and that entry still holds its PCI" {
   links = "a-b a>k k>gone=1"
-  expect repair(sketch("a=0 b=0* k=9! {links} a>gone=1"), retired: Set.of(["gone"]))
+  expect repair(sketch("a=0 b=0* k=9! {links} a>gone=1"), :retired(Set.of(["gone"])))
     == sketch("a=2 b=0* k=9! {links}")
 }
 
 test "an exported or outside cell loses no entry, even if it's named as retired" {
   network = sketch("a=0 b=1 m=2^ a-b a>m")
-  expect repair(network, retired: Set.of(["b", "m"])) == network
+  expect repair(network, :retired(Set.of(["b", "m"]))) == network
 }
 
 test "a repair goes on as if the entries for retired cells had never been there" (
@@ -80,14 +80,13 @@ test "a repair goes on as if the entries for retired cells had never been there"
 ) {
   retired = Set.of(each("gone", "lost", "gone lost").words().map(name => "{name}"))
   for before in [drawn.build(), drawn.build(plan), hub.build(), hub.build(plan)] {
-    expect repair(before, remove_unknown, retired)
-      == repair(model.without_retired(before, retired), remove_unknown)
+    expect repair(before, Removal(remove_unknown, retired.keys()))
+      == repair(model.without_retired(before, retired), Removal(remove_unknown))
   }
 }
 
 test "an entry for an outside cell is repaired, never removed, and stops no move" {
-  expect repair(sketch("a=1 m=1^ a>m=7"), remove_unknown: each(false, true))
-    == sketch("a=0 m=1^ a>m")
+  expect repair(sketch("a=1 m=1^ a>m=7"), each(no_removal, :all_unknown)) == sketch("a=0 m=1^ a>m")
 }
 
 test "an entry for an outside cell stays outdated if the right one would clash" {
@@ -173,9 +172,9 @@ test "by the model, a repair adds no clash, and leaves nothing more to repair" (
   remove_unknown: Bool,
 ) {
   before = drawn.build()
-  after = repair(before, remove_unknown)
+  after = repair(before, Removal(remove_unknown))
   expect model.mix_ups(before).has_all(model.mix_ups(after))
-  expect repair(after, remove_unknown) == after
+  expect repair(after, Removal(remove_unknown)) == after
   if audit(before).count() == 0 { expect after == before }
 }
 
@@ -189,7 +188,7 @@ test "by the model, no entry that's added or updated is in a clash, and no more 
   remove_unknown: Bool,
 ) {
   before = drawn.build()
-  expect_just_the_safe_repairs(before, repair(before, remove_unknown))
+  expect_just_the_safe_repairs(before, repair(before, Removal(remove_unknown)))
 }
 
 test "the same holds in a list whose repairs depend on one another" (
@@ -197,7 +196,7 @@ test "the same holds in a list whose repairs depend on one another" (
   remove_unknown: Bool,
 ) {
   before = drawn.build()
-  after = repair(before, remove_unknown)
+  after = repair(before, Removal(remove_unknown))
   expect_just_the_safe_repairs(before, after)
   expect model.mix_ups(before).has_all(model.mix_ups(after))
 }
@@ -209,10 +208,10 @@ test "the same holds with a plan, and cells move only with cause and into its po
   remove_unknown: Bool,
 ) {
   for before in [drawn.build(plan), hub.build(plan)] {
-    after = repair(before, remove_unknown)
+    after = repair(before, Removal(remove_unknown))
     expect_just_the_safe_repairs(before, after)
     expect model.mix_ups(before).has_all(model.mix_ups(after))
-    expect repair(after, remove_unknown) == after
+    expect repair(after, Removal(remove_unknown)) == after
     for id, cell in after.cells {
       if cell == before.cells[id] { continue }
       expect model.is_mixed_up(before, id) or model.is_off_plan(before, id)
@@ -235,7 +234,7 @@ test "an entry that's put right has no say in which cells move, or where" (drawn
 test "with no fixed cells, everything is repaired" (drawn: DrawnNetwork) {
   var network = drawn.build()
   for id, cell in copy network.cells { network.put_cell(id, Cell { ..cell, fixed: :nothing }) }
-  expect audit(repair(network, remove_unknown: true)).count() == 0
+  expect audit(repair(network, :all_unknown)).count() == 0
 }
 
 // A generated network has PCIs to spare.
@@ -244,7 +243,7 @@ test "a new PCI is one that no other cell is on the air with, even one that's in
   remove_unknown: Bool,
 ) {
   before = drawn.build()
-  after = repair(before, remove_unknown)
+  after = repair(before, Removal(remove_unknown))
   for id, cell in after.cells {
     if cell == before.cells[id] { continue }
     expect after.cells.all((other, found) => other == id or found.signal != cell.signal)

@@ -1,6 +1,7 @@
 import ./model
 import ./network { Cell }
 import ./proposal { propose }
+import ./removal { Removal }
 import ./sketch { DrawnNetwork, DrawnPlan, nr, sketch }
 
 test "each kind of finding has its line" {
@@ -19,7 +20,7 @@ test "each kind of finding has its line" {
 }
 
 test "each kind of change has its line" {
-  expect of_proposal(propose(sketch("a=0 b=0 b>a b>gone=7"), remove_unknown: true)) == """
+  expect of_proposal(propose(sketch("a=0 b=0 b>a b>gone=7"), :all_unknown)) == """
     Proposal: 4 changes
       a: change its PCI from 0 to 1
       a: add an entry for b with PCI 0 on NR 1
@@ -74,7 +75,7 @@ test "the reason names pools only on a frequency that has one" {
 
 test "both reports are the model's" (drawn: DrawnNetwork, plan: DrawnPlan, remove_unknown: Bool) {
   network = each(drawn.build(), drawn.build(plan))
-  proposal = propose(network, remove_unknown)
+  proposal = propose(network, Removal(remove_unknown))
   expect of_audit(network, audit.audit(network)) == model.audit_report(network)
   expect of_proposal(proposal) == model.proposal_report(network, proposal.after)
 }
