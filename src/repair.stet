@@ -1,13 +1,11 @@
 // Works out the repaired configuration of a whole network.
-import ./audit { is_off_plan }
-import ./clashes { Collision, collides, confuses, is_in_clash }
 import ./lists
 import ./network { CellId, Link, Network }
 import ./promises {
   is_safe_change, leaves_no_repair, removes_unknown_on_request, safe_changes_add_up,
   working_entries_add_up, writes_only_working_entries,
 }
-import ./radio { Signal }
+import ./ranking
 import ./removal { Removal, no_removal }
 import ./renumber { can_resolve, renumber }
 
@@ -103,7 +101,7 @@ fn renumber_cells(edit network: Network) {
 
     has_changed = false
     spec start = network
-    waiting = cells_needing_pcis(network)
+    waiting = ranking.cells_needing_pcis(network)
     for done, id in waiting {
       invariant has_changed
         or (identical(network, start)
@@ -115,73 +113,4 @@ fn renumber_cells(edit network: Network) {
       proof working_entries_add_up(old network, earlier, network)
     }
   }
-}
-
-// A new PCI interrupts a cell's service, so the cells that end the most clashes come first. A tie
-// goes to the one with fewer neighbors to update.
-pub fn cells_needing_pcis(network: Network) -> List<CellId> {
-  claim every id: CellId {
-    result.has(id) == (is_in_clash(network, id) or is_off_plan(network, id))
-  }
-
-  var clash_counts = Map.of(audit.off_plan_cells(network), id => (id, 0))
-  members = colliding(network) + confused(network)
-  for done, (id, signal) in members {
-    invariant every cell: CellId {
-      clash_counts.has(cell)
-        == (is_off_plan(network, cell)
-          or (network.signal(cell) is some(own) and members[..done].has((cell, own))))
-    }
-
-    if network.signal(id) == signal { clash_counts.increment(id) }
-  }
-
-  clash_counts
-    .map((id, count) => (-count, network.neighbors(id).size, id))
-    .sorted()
-    .map(((_, _, id)) => id)
-}
-
-// Returns the two cells of each collision, with the signal that they share.
-fn colliding(network: Network) -> List<(CellId, Signal)> {
-  claim every id: CellId, signal: Signal {
-    result.has((id, signal)) == any other: CellId {
-      collides(network, id, other, signal) or collides(network, other, id, signal)
-    }
-  }
-
-  found = clashes.collisions(network).keys()
-  found.map(pair => (pair.first, pair.signal)) + found.map(pair => (pair.second, pair.signal))
-}
-
-// Returns the neighbors in each confusion, with the signal that they share.
-fn confused(network: Network) -> List<(CellId, Signal)> {
-  claim every id: CellId, signal: Signal {
-    result.has((id, signal))
-      == any cell: CellId, other: CellId { confuses(network, cell, id, other, signal) }
-  }
-
-  all = clashes.confusions(network)
-  var members = List<(CellId, Signal)>()
-  for done, found in all {
-    invariant every id: CellId, signal: Signal {
-      members.has((id, signal))
-        == any earlier in all[..done] { earlier.signal == signal and earlier.neighbors.has(id) }
-    }
-
-    members.append(found.neighbors.keys().map(id => (id, found.signal)))
-  }
-
-  prove every found in all {
-    every id: CellId {
-      if found.neighbors.has(id) {
-        any other: CellId { confuses(network, found.cell, id, other, found.signal) }
-      }
-    }
-  } by {
-    spec ids = found.neighbors.keys()
-    prove confuses(network, found.cell, ids[0], ids[1], found.signal)
-  }
-
-  members
 }

@@ -1,6 +1,7 @@
 import ./audit { audit }
 import ./model
 import ./network { Cell }
+import ./radio { Signal }
 import ./sketch { DrawnHub, DrawnNetwork, DrawnPlan, nr, sketch }
 
 test "a clash that comes from a stale entry needs no new PCI" {

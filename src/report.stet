@@ -5,8 +5,8 @@ import ./clashes { Collision, Confusion }
 import ./network { CellId, Link, Network }
 import ./proposal { Proposal }
 import ./radio { Signal }
+import ./ranking
 import ./renumber
-import ./repair
 
 pub fn of_audit(network: Network, findings: Findings) -> Text {
   claim result.ends_with(counted_list(finding_lines(network, findings), "finding"))
@@ -81,7 +81,7 @@ fn reasons(proposal: Proposal) -> List<Text> {
     }
   }
 
-  repair.cells_needing_pcis(proposal.after).sorted().map(id => kept_pci_line(proposal.after, id))
+  ranking.cells_needing_pcis(proposal.after).sorted().map(id => kept_pci_line(proposal.after, id))
     + list_reasons(proposal.after, proposal.remaining)
 }
 
