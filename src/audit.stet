@@ -131,6 +131,15 @@ pub fn off_plan_cells(network: Network) -> List<CellId> {
   network.cells.filter((_, cell) => not network.allows(cell.signal)).keys()
 }
 
+// Returns the entries that need repair: those that are outdated, and each one-way link's way back.
+pub fn outdated_or_missing(take outdated: List<Link>, one_way: [Link]) -> List<Link> {
+  claim every link: Link {
+    result.has(link) == (outdated.has(link) or one_way.has(Link { from: link.to, to: link.from }))
+  }
+
+  outdated + one_way.map(link => link.reversed())
+}
+
 proof fn no_finding_means_sound(network: Network, findings: Findings) {
   require are_the_findings(network, findings) and findings.count() == 0
   claim is_sound(network)

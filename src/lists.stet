@@ -15,9 +15,8 @@ pub fn possible_repairs(network: Network, movable: Set<CellId> = Set()) -> List<
     if can_repair_together(network, links) and links.has(link) { result.has(link) }
   }
 
-  missing = audit.one_way_links(network).map(link => link.reversed())
-  wanted =
-    (audit.outdated_entries(network) + missing).filter(link => not network.is_list_fixed(link.from))
+  wanted = audit.outdated_or_missing(audit.outdated_entries(network), audit.one_way_links(network))
+    .filter(link => not network.is_list_fixed(link.from))
 
   var by_list = Map<CellId, Set<Signal>>()
   for done, link in wanted {

@@ -122,7 +122,7 @@ fn list_reasons(network: Network, findings: Findings) -> List<Text> {
     }
   }
 
-  unrepaired = findings.outdated + findings.one_way.map(link => link.reversed())
+  unrepaired = audit.outdated_or_missing(findings.outdated, findings.one_way)
   kept = unrepaired.filter(link => network.is_list_fixed(link.from)) + findings.unknown
   left_out = unrepaired.filter(link => not network.is_list_fixed(link.from))
   lists = Set.of(kept.map(link => link.from)).keys().sorted()
