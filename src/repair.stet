@@ -14,6 +14,10 @@ import ./renumber { can_resolve, renumber }
 // frequency that has a pool. That may repair less, so don't lower it without need.
 const hopeful_attempts = 50
 
+// The lists are mended first, since a clash that comes from a stale entry needs no new PCI. So an
+// attempt begins with repairs that count on some cells moving out of their way.
+data Attempt { expected_to_move: Set<CellId>, repairs: List<Link> }
+
 pub fn repair(before: Network, removal: Removal = no_removal) -> Network {
   claim is_safe_change(before, result)
   claim writes_only_working_entries(before, result)
@@ -23,48 +27,86 @@ pub fn repair(before: Network, removal: Removal = no_removal) -> Network {
 
   var pruned = copy before
   lists.prune(edit pruned, removal)
+  repaired = search(pruned)
+  proof safe_changes_add_up(before, pruned, repaired)
+  repaired
+}
 
-  // The lists come first, since a clash that comes from a stale entry needs no new PCI. So a repair
-  // may count on a cell moving out of its way. If that cell then finds no free PCI, start again,
-  // counting only on the cells that did move. Just undoing the repair could bring back a PCI that's
-  // been handed out.
-  var movable = Set.of(pruned.cells.keys().filter(id => renumber.obstacle(pruned, id) is none))
-  var repairs = lists.possible_repairs(pruned, movable), attempts = 0
-  loop {
-    var network = copy pruned
-    lists.write_entries(edit network, repairs)
-    spec mended = network
-    settle(edit network)
-    movable.retain(id => network.signal(id) != pruned.signal(id))
-    still_possible = lists.possible_repairs(pruned, movable)
-    if still_possible == repairs {
-      proof lists.mending_is_safe(pruned, mended, repairs)
-      proof safe_changes_add_up(pruned, mended, network)
-      proof lists.clear_repairs_work(pruned, mended, network, movable, repairs)
+// Makes attempts until one works. The first expects every cell to move that may.
+fn search(before: Network) -> Network {
+  claim is_settled_safely(before, result)
 
-      // Each stage is safe, and so the whole repair is.
-      proof safe_changes_add_up(before, pruned, network)
-      return network
-    }
+  may_move = before.cells.keys().filter(id => renumber.obstacle(before, id) is none)
+  var attempt = Attempt(before, Set.of(may_move))
+  for _ in 0..hopeful_attempts {
+    invariant is_prepared(attempt, before)
 
-    repairs = still_possible
-    attempts += 1
-    if attempts == hopeful_attempts {
-      movable.retain(id => not pruned.has_pool(pruned.cells[id].signal.frequency()))
-      repairs = lists.possible_repairs(pruned, movable)
-    }
+    if attempt.run(before) is some(repaired) { return repaired }
   }
+
+  // The search is cut short, by no longer counting on a move within any pool.
+  unpooled =
+    attempt.expected_to_move.filter(id => not before.has_pool(before.cells[id].signal.frequency()))
+  attempt = Attempt(before, unpooled)
+  loop {
+    invariant is_prepared(attempt, before)
+
+    if attempt.run(before) is some(repaired) { return repaired }
+  }
+}
+
+fn Attempt.new(before: Network, take expected_to_move: Set<CellId>) -> Attempt {
+  claim is_prepared(result, before) and identical(result.expected_to_move, old expected_to_move)
+
+  Attempt { repairs: lists.possible_repairs(before, expected_to_move), expected_to_move }
+}
+
+// Returns the repaired network, or none if a repair counted on a cell that then found no free PCI.
+// In that case this becomes the next attempt, which counts only on the cells that did move. That
+// one starts over, since just undoing the repair could bring back a PCI that's been handed out.
+fn Attempt.run(edit self, before: Network) -> Network? {
+  proved require is_prepared(self, before)
+  claim is_prepared(self, before)
+  claim if result is some(repaired) { is_settled_safely(before, repaired) }
+
+  var network = copy before
+  lists.write_entries(edit network, @repairs)
+  spec mended = network
+  settle(edit network)
+  moved = @expected_to_move.filter(id => network.signal(id) != before.signal(id))
+  next = Attempt(before, moved)
+  if next.repairs != @repairs {
+    self = next
+    return none
+  }
+
+  // Each stage is safe, and so the whole repair is.
+  proof lists.mending_is_safe(before, mended, @repairs)
+  proof safe_changes_add_up(before, mended, network)
+  proof lists.clear_repairs_work(before, mended, network, next.expected_to_move, @repairs)
+  network
+}
+
+// Its repairs are all needed, and none is in a clash if the cells move as expected.
+spec fn is_prepared(attempt: Attempt, before: Network) -> Bool {
+  lists.are_repairs(before, attempt.repairs)
+    and lists.are_clear(before, attempt.expected_to_move, attempt.repairs)
+}
+
+// The change is safe, removes no entry, and leaves no entry to repair and no cell to move.
+spec fn is_settled_safely(before: Network, after: Network) -> Bool {
+  is_safe_change(before, after)
+    and writes_only_working_entries(before, after)
+    and (every link: Link {
+      if before.entries.has(link) { after.entries.has(link) }
+    })
+    and leaves_no_repair(after)
+    and every id: CellId { not can_resolve(after, id) }
 }
 
 // A move can make room for a repair that was left out, and a repair can free a PCI for a move.
 fn settle(edit network: Network) {
-  claim is_safe_change(old network, network) and writes_only_working_entries(old network, network)
-  claim every link: Link {
-    if (old network).entries.has(link) { network.entries.has(link) }
-  }
-
-  claim leaves_no_repair(network)
-  claim every id: CellId { not can_resolve(network, id) }
+  claim is_settled_safely(old network, network)
 
   loop {
     // The rounds so far add up to one safe change.
