@@ -1,7 +1,8 @@
 // Reads the names and numbers in an element's attributes, and words what's wrong with them.
 import unicode
-import ./formats { gives_garbled_name, gives_signal, shows_garbling }
+import ./element_spec { gives_signal }
 import ./go_xml { Element }
+import ./name_spec { gives_garbled_name, shows_garbling }
 import ./radio { Frequency, Radio, Signal }
 
 pub data InvalidFile { message: Text }

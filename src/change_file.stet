@@ -1,5 +1,8 @@
 // Writes changes as XML, grouped by the station and cell where they have to be made.
-import ./formats { has_removals_first, holds_exactly, makes, read, says }
+import ./change_file_spec {
+  edit_makes_change, element_gives_change, has_removals_first, holds_just_the_changes,
+  read_change_file,
+}
 import ./changes { Change }
 import ./go_xml { Attribute, Element, GoXml }
 import ./network { CellId, Network }
@@ -7,23 +10,28 @@ import ./radio { Signal }
 
 pub fn render(network: Network, changes: [Change]) -> Text {
   claim any GoXml.render(elements) returned xml {
-    xml == result and holds_exactly(elements, network, changes) and has_removals_first(elements)
+    xml == result
+      and holds_just_the_changes(elements, network, changes)
+      and has_removals_first(elements)
   }
 
   GoXml.render(document(network, changes))
 }
 
 fn document(network: Network, changes: [Change]) -> List<Element> {
-  claim holds_exactly(result, network, changes)
+  claim holds_just_the_changes(result, network, changes)
   claim has_removals_first(result)
 
   var elements: List<Element> = [Element { depth: 0, name: "changes", attributes: [] }]
   var open_station: Text? = none, open_cell: Text? = none
   ordered = changes.sorted_by(change => sort_key(network, change))
   for done, change in ordered {
-    invariant read(elements).is_valid and read(elements).edits.size == done
-    invariant read(elements).station == open_station and read(elements).cell == open_cell
-    invariant every at in 0..done { makes(read(elements).edits[at], network, ordered[at]) }
+    invariant read_change_file(elements).is_valid and read_change_file(elements).edits.size == done
+    invariant read_change_file(elements).station == open_station
+      and read_change_file(elements).cell == open_cell
+    invariant every at in 0..done {
+      edit_makes_change(read_change_file(elements).edits[at], network, ordered[at])
+    }
 
     cell = change.place().0
     station = network.cells[cell].station
@@ -52,7 +60,7 @@ fn sort_key(network: Network, change: Change) -> (Text, CellId, Bool) {
 
 // Each change has the old values too, so that whoever makes it can tell if the export was stale.
 fn change_element(change: Change) -> Element {
-  claim result.depth == 3 and says(result, change)
+  claim result.depth == 3 and element_gives_change(result, change)
 
   match change {
     :pci(_, was, now) => Element {

@@ -1,10 +1,10 @@
 // Reads a station's export. It refuses whatever it doesn't know, since a misspelled `fixed` or
 // <neighbor> that was skipped would lead to a wrong proposal.
 import ./attributes { InvalidFile, allow_only, invalid, optional, read_name, read_signal }
-import ./formats {
-  adds_exactly, gives_signal, has_cells, has_garbled_name, is_cell, is_entry, open_id,
-}
+import ./element_spec { gives_cell_and_signal }
+import ./export_spec { adds_just_the_export, element_gives_cell, has_cell_element, open_id }
 import ./go_xml { Element, GoXml, Located }
+import ./name_spec { has_garbled_name }
 import ./network { Cell, CellId, Fixed, Link, Network }
 import ./radio { Signal }
 
@@ -12,7 +12,7 @@ import ./radio { Signal }
 pub fn add_export(edit network: Network, document: [u8]) {
   claim if succeeds {
     any GoXml.parse(parsed) returned export {
-      parsed == document and adds_exactly(export, old network, network)
+      parsed == document and adds_just_the_export(export, old network, network)
     }
   }
 
@@ -20,7 +20,7 @@ pub fn add_export(edit network: Network, document: [u8]) {
   claim if succeeds {
     GoXml.parse.calls.size == 1
       and GoXml.parse.calls[0].result is some(export)
-      and (has_cells(export) or network.cells.size == (old network).cells.size)
+      and (has_cell_element(export) or network.cells.size == (old network).cells.size)
   }
 
   elements = GoXml.parse(document) catch e { fail InvalidFile { message: e.message } }
@@ -28,17 +28,17 @@ pub fn add_export(edit network: Network, document: [u8]) {
 }
 
 fn add_elements(edit network: Network, elements: [Located]) {
-  claim if succeeds { adds_exactly(elements, old network, network) }
+  claim if succeeds { adds_just_the_export(elements, old network, network) }
   claim if has_garbled_name(elements) { fails }
-  claim has_cells(elements) or network.cells.size == (old network).cells.size
+  claim has_cell_element(elements) or network.cells.size == (old network).cells.size
 
   // An element comes after its parent, so these are set before they're used.
   var station = "", cell = ""
   for done, located in elements {
     invariant station == open_id(elements[..done], 0) and cell == open_id(elements[..done], 1)
-    invariant adds_exactly(elements[..done], old network, network)
+    invariant adds_just_the_export(elements[..done], old network, network)
     invariant not has_garbled_name(elements[..done])
-    invariant has_cells(elements[..done]) or network.cells.size == (old network).cells.size
+    invariant has_cell_element(elements[..done]) or network.cells.size == (old network).cells.size
 
     element = located.element
     {
@@ -62,10 +62,10 @@ fn read_station(element: Element) -> Text {
 fn add_cell(edit network: Network, station: Str, element: Element) -> CellId {
   claim identical(network.entries, old network.entries)
   claim if succeeds {
-    formats.value(element, "id") == result and every id: CellId, cell: Cell {
+    element_spec.value(element, "id") == result and every id: CellId, cell: Cell {
       (network.cells.get(id) == cell)
         == ((old network).cells.get(id) == cell
-          or (cell.station == station and is_cell(element, id, cell)))
+          or (cell.station == station and element_gives_cell(element, id, cell)))
     }
   }
 
@@ -85,7 +85,7 @@ fn add_entry(edit network: Network, cell: CellId, element: Element) {
     every link: Link, signal: Signal {
       (network.entries.get(link) == signal)
         == ((old network).entries.get(link) == signal
-          or (link.from == cell and is_entry(element, link.to, signal)))
+          or (link.from == cell and gives_cell_and_signal(element, link.to, signal)))
     }
   }
 

@@ -4,8 +4,8 @@ import io
 import system
 import ./audit { audit, is_sound }
 import ./change_file
+import ./export_spec { has_cell_element }
 import ./exports
-import ./formats
 import ./go_xml { GoXml }
 import ./names
 import ./network { CellId, Network }
@@ -57,7 +57,7 @@ data Exported {
 spec fn notes_empty(files: [cli.File], empty_files: Set<Text>) -> Bool {
   GoXml.parse.calls.size == files.size and every at in 0..files.size {
     GoXml.parse.calls[at].result is some(export)
-      and (formats.has_cells(export) or empty_files.has(files[at].text()))
+      and (has_cell_element(export) or empty_files.has(files[at].text()))
   }
 }
 

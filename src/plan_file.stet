@@ -2,10 +2,12 @@
 import ./attributes {
   InvalidFile, allow_only, invalid, read_frequency, read_name, read_number, read_signal,
 }
-import ./formats { has_garbled_name, is_entry, is_pool_of, is_pool_on, states_exactly }
+import ./element_spec { gives_cell_and_signal }
 import ./go_xml { Element, GoXml, Located }
+import ./name_spec { has_garbled_name }
 import ./network { CellId, Network }
 import ./plan { Plan }
+import ./plan_spec { is_pool_of, is_pool_on, states_just_the_plan }
 import ./radio { Frequency, Signal }
 
 pub data PlanFile {
@@ -17,7 +19,7 @@ pub data PlanFile {
 pub fn read_plan(network: Network, document: [u8]) -> PlanFile {
   claim if succeeds {
     any GoXml.parse(parsed) returned elements {
-      parsed == document and states_exactly(elements, result.plan)
+      parsed == document and states_just_the_plan(elements, result.plan)
     }
   }
 
@@ -35,12 +37,12 @@ spec fn is_apart(plan: Plan, network: Network) -> Bool {
 fn read_elements(network: Network, elements: [Located]) -> PlanFile {
   claim if has_garbled_name(elements) { fails }
   claim if succeeds {
-    states_exactly(elements, result.plan) and is_apart(result.plan, network)
+    states_just_the_plan(elements, result.plan) and is_apart(result.plan, network)
   }
 
   var plan = Plan.new(), lines = Map<CellId, Int>()
   for done, located in elements {
-    invariant states_exactly(elements[..done], plan) and is_apart(plan, network)
+    invariant states_just_the_plan(elements[..done], plan) and is_apart(plan, network)
     invariant not has_garbled_name(elements[..done])
 
     element = located.element
@@ -88,7 +90,7 @@ fn add_outside(edit plan: Plan, network: Network, element: Element) -> CellId {
   claim if succeeds {
     every id: CellId, signal: Signal {
       (plan.outside.get(id) == signal)
-        == ((old plan).outside.get(id) == signal or is_entry(element, id, signal))
+        == ((old plan).outside.get(id) == signal or gives_cell_and_signal(element, id, signal))
     }
   }
 
