@@ -1,8 +1,48 @@
-// Cells are joined by their names, so two names that a reader can't tell apart would pass for one
-// cell in the report, while the entries for one of them were treated as unknown.
+// The rules on names. Each has to be printable and not garbled, and no two cells' may look alike.
 import unicode
 import ./audit
+import ./name_spec { shows_garbling }
 import ./network { CellId, Network }
+
+// Names go into the report as they are, so they mustn't be able to forge one of its lines. Nor may
+// one be empty, or have space around it.
+pub fn is_printable(name: Str) -> Bool {
+  not name.is_empty()
+    and unicode.trim(name) == name
+    and not name.chars.any(char => char.is_unsafe_to_print())
+}
+
+// Whether the name shows any sign of having been read in the wrong encoding. Such a name wouldn't
+// match its cell's in the other files.
+pub fn is_garbled(name: Str) -> Bool {
+  claim if shows_garbling(name) { result }
+
+  has_utf8_read_as_windows(name) or has_latin1_read_as_utf8(name) or is_utf8_read_as_latin1(name)
+}
+
+// Read as Windows-1252, UTF-8's Western letters and signs begin with Ã or Â, and its dashes and
+// quotes with â€.
+fn has_utf8_read_as_windows(name: Str) -> Bool {
+  claim result == shows_garbling(name)
+
+  chars = name.char_list()
+  for at in 1..chars.size {
+    if chars[at - 1] is 'Ã' | 'Â' and Int(chars[at]) > 127 { return true }
+  }
+
+  name.contains("â€")
+}
+
+// Latin-1's å isn't valid UTF-8, so it turns into the replacement character.
+fn has_latin1_read_as_utf8(name: Str) -> Bool { name.contains("\u{fffd}") }
+
+// The name's Latin-1 bytes are UTF-8 for another name, as those of GÃ¥rd are for Gård.
+fn is_utf8_read_as_latin1(name: Str) -> Bool {
+  if name.is_ascii() { return false }
+  var latin1 = List<u8>()
+  for char in name.chars { latin1.push(u8.of(Int(char)) else return false) }
+  latin1.utf8() is not none
+}
 
 // Leaves out what can't be seen: invisible characters, the kind and number of spaces, and whether å
 // is one character or two.
@@ -25,7 +65,9 @@ pub spec fn are_names_distinct(network: Network) -> Bool {
   }
 }
 
-// Returns two names that differ but look the same, if there are any.
+// Returns two names that differ but look the same, if there are any. Cells are joined by their
+// names, so those would pass for one cell in the report, while the entries for one of them were
+// treated as unknown.
 pub fn find_lookalikes(network: Network) -> (CellId, CellId)? {
   claim (result is none) == are_names_distinct(network)
 
