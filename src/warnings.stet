@@ -1,21 +1,32 @@
 // Points out the files and pools that add nothing to an audit. They may be meant, or be mistakes.
+import system
 import ./network { Network }
 import ./radio { Frequency }
 
+pub fn warn(empty_files: Set<Text>, plan_name: Str?, network: Network) {
+  claim every line in lines(empty_files, plan_name, network) { log_warning(line) called }
+
+  for line in lines(empty_files, plan_name, network) { log_warning(line) }
+}
+
+fn log_warning(line: Str) {
+  Log.line("cell-audit: warning: {system.unquoted_line(line)}")
+}
+
 // They're sorted, so the order of the exports doesn't matter.
-pub fn lines(empty_files: Set<Text>, plan_file: Str?, network: Network) -> List<Text> {
+fn lines(empty_files: Set<Text>, plan_name: Str?, network: Network) -> List<Text> {
   claim every file in empty_files {
     any line in result { line.starts_with(file + ": ") }
   }
 
   claim every frequency: Frequency {
-    if plan_file is some(file) and is_unused(network, frequency) {
+    if plan_name is some(file) and is_unused(network, frequency) {
       any line in result { tells_of_pool(line, file, frequency) }
     }
   }
 
   var found = empty_files.keys().map(file => "{file}: the export has no cells")
-  if plan_file is some(file) {
+  if plan_name is some(file) {
     found.append(unused_frequencies(network).map(frequency => pool_line(file, frequency)))
   }
 
