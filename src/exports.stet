@@ -8,8 +8,9 @@ import ./name_spec { has_garbled_name }
 import ./network { Cell, CellId, Fixed, Link, Network }
 import ./radio { Signal }
 
-// Adds the export's cells and entries to the network. After a failure, it may hold some of them.
-pub fn add_export(edit network: Network, document: [u8]) {
+// Adds the export's cells and entries to the network, and returns how many cells it had. After a
+// failure, the network may hold some of them.
+pub fn add_export(edit network: Network, document: [u8]) -> Size {
   claim if succeeds {
     any GoXml.parse(parsed) returned export {
       parsed == document and adds_just_the_export(export, old network, network)
@@ -20,11 +21,13 @@ pub fn add_export(edit network: Network, document: [u8]) {
   claim if succeeds {
     GoXml.parse.calls.size == 1
       and GoXml.parse.calls[0].result is some(export)
-      and (has_cell_element(export) or network.cells.size == (old network).cells.size)
+      and (result > 0) == has_cell_element(export)
+      and (result > 0 or network.cells.size == (old network).cells.size)
   }
 
   elements = GoXml.parse(document) catch e { fail InvalidFile { message: e.message } }
   add_elements(edit network, elements)
+  elements.count(located => located.element.name == "cell")
 }
 
 fn add_elements(edit network: Network, elements: [Located]) {

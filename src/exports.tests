@@ -16,7 +16,7 @@ fn station(cells: Str) -> Text { "<station id='hall'>{cells}</station>" }
 
 fn problem(cells: Str) -> Text {
   var network = Network.new()
-  add_export(edit network, station(cells)) catch e { return e.message.trim_prefix("line 1: ") }
+  _ = add_export(edit network, station(cells)) catch e { return e.message.trim_prefix("line 1: ") }
   "accepted"
 }
 
@@ -25,8 +25,8 @@ const entry_b = "<neighbor cell='b' radio='nr' arfcn='1' pci='1'/>"
 
 test "two exports are joined" {
   var network = Network.new()
-  add_export(edit network, export_a)
-  add_export(edit network, station("<cell id='b' radio='nr' arfcn='1' pci='2'/>"))
+  expect add_export(edit network, export_a) == 2
+  expect add_export(edit network, station("<cell id='b' radio='nr' arfcn='1' pci='2'/>")) == 1
   expect network == sketch("a=1! b=2 c=3* a>b=9 c>a")
 }
 
@@ -90,7 +90,7 @@ fn names_in(encoding: Str, station: [u8], cell: [u8], neighbor: [u8]) -> List<Te
     "'/></cell></station>",
   ])
   var network = Network.new()
-  add_export(edit network, document) catch attributes.InvalidFile(_) { return none }
+  _ = add_export(edit network, document) catch attributes.InvalidFile(_) { return none }
   link = network.entries.keys()[0]
   [network.cells[link.from].station, link.from, link.to]
 }
@@ -151,7 +151,7 @@ test "Ã, Â and â are fine in a name that isn't garbled" {
 test "a damaged export is read or refused, with no panic" (position: u16, byte: u8) {
   var document = copy export_a.bytes, network = Network.new()
   document[Int(position) % export_a.size] = byte
-  add_export(edit network, document) catch attributes.InvalidFile(_) {}
+  _ = add_export(edit network, document) catch attributes.InvalidFile(_) {}
 }
 
 test "an export that's cut short is always refused" {

@@ -44,12 +44,11 @@ pub fn read_network(files: [cli.File]) -> Exported {
     invariant io.read.calls.size == done and notes_empty(files[..done], empty_files)
 
     document = io.read(file.path()) catch e { fail Failure { message: e.unquoted() } }
-    cell_count = network.cells.size
-    exports.add_export(edit network, document) catch e {
+    cell_count = exports.add_export(edit network, document) catch e {
       fail Failure { message: "{file.text()}: {e.message}" }
     }
 
-    if network.cells.size == cell_count { empty_files.add(file.text()) }
+    if cell_count == 0 { empty_files.add(file.text()) }
   }
 
   if names.find_lookalikes(network) is some((first, second)) {
