@@ -1,6 +1,7 @@
 // Loads the exports and the plan that the command line names.
 import cli
 import io
+import ./attributes { InvalidFile }
 import ./export_spec { has_cell_element }
 import ./exports
 import ./failure { Failure }
@@ -43,18 +44,11 @@ pub fn read_network(files: [cli.File]) -> Exported {
   for done, file in files {
     invariant io.read.calls.size == done and notes_empty(files[..done], empty_files)
 
-    document = io.read(file.path()) catch e { fail Failure { message: e.unquoted() } }
-    cell_count = exports.add_export(edit network, document) catch e {
-      fail Failure { message: "{file.text()}: {e.message}" }
-    }
-
+    cell_count = load(file, document => exports.add_export(edit network, document))
     if cell_count == 0 { empty_files.add(file.text()) }
   }
 
-  if names.find_lookalikes(network) is some((first, second)) {
-    fail Failure { message: names.describe_lookalikes(network, first, second) }
-  }
-
+  names.refuse_lookalikes(network) catch e { fail Failure { message: e.message } }
   Exported { network, empty_files }
 }
 
@@ -76,18 +70,12 @@ pub fn with_plan(take network: Network, given: cli.File?) -> Network {
   }
 
   file = given else return network
-  document = io.read(file.path()) catch e { fail Failure { message: e.unquoted() } }
-  found = plan_file.read_plan(network, document) catch e {
-    fail Failure { message: "{file.text()}: {e.message}" }
-  }
-
-  network.set_plan(found.plan)
-  if names.find_lookalikes(network) is some((first, second)) {
-    // The exports' names have been checked, so at least one of these is the plan's.
-    line = found.lines.get(second) else found.lines[first]
-    problem = names.describe_lookalikes(network, first, second)
-    fail Failure { message: "{file.text()}: line {line}: {problem}" }
-  }
-
+  load(file, document => plan_file.add_plan(edit network, document))
   network
+}
+
+// Passes the file's contents to `add`, and puts the file's name on any error.
+fn load<T: Owned>(file: cli.File, add: fn([u8]) -> T fails InvalidFile) -> T {
+  document = io.read(file.path()) catch e { fail Failure { message: e.unquoted() } }
+  add(document) catch e { fail Failure { message: "{file.text()}: {e.message}" } }
 }

@@ -44,6 +44,18 @@ fn is_utf8_read_as_latin1(name: Str) -> Bool {
   latin1.utf8() is not none
 }
 
+pub data Lookalikes { first: CellId, second: CellId, message: Text }
+
+// Cells are joined by their names, so two names that a reader can't tell apart would pass for one
+// cell in the report, while the entries for one of them were treated as unknown.
+pub fn refuse_lookalikes(network: Network) {
+  claim succeeds == are_names_distinct(network)
+
+  (first, second) = find_lookalikes(network) else return
+  both = "{describe(network, first)} and {describe(network, second)}"
+  fail Lookalikes { first, second, message: "{both} look the same, but are spelled differently" }
+}
+
 // Leaves out what can't be seen: invisible characters, the kind and number of spaces, and whether å
 // is one character or two.
 fn appearance(name: Str) -> Text {
@@ -65,10 +77,8 @@ pub spec fn are_names_distinct(network: Network) -> Bool {
   }
 }
 
-// Returns two names that differ but look the same, if there are any. Cells are joined by their
-// names, so those would pass for one cell in the report, while the entries for one of them were
-// treated as unknown.
-pub fn find_lookalikes(network: Network) -> (CellId, CellId)? {
+// Returns two names that differ but look the same, if there are any.
+fn find_lookalikes(network: Network) -> (CellId, CellId)? {
   claim (result is none) == are_names_distinct(network)
 
   ids = all_names(network)
@@ -90,11 +100,6 @@ fn all_names(network: Network) -> List<CellId> {
   claim every id: CellId { result.has(id) == is_named(network, id) }
 
   (network.known_cells() + audit.unknown_entries(network).map(link => link.to)).sorted()
-}
-
-pub fn describe_lookalikes(network: Network, first: CellId, second: CellId) -> Text {
-  both = "{describe(network, first)} and {describe(network, second)}"
-  "{both} look the same, but are spelled differently"
 }
 
 // Spells a name out with XML's character references, and says where to find it.

@@ -5,18 +5,30 @@ import ./attributes {
 import ./element_spec { gives_cell_and_signal }
 import ./go_xml { Element, GoXml, Located }
 import ./name_spec { has_garbled_name }
+import ./names
 import ./network { CellId, Network }
 import ./plan { Plan }
 import ./plan_spec { is_pool_of, is_pool_on, states_just_the_plan }
 import ./radio { Frequency, Signal }
 
-pub data PlanFile {
+data PlanFile {
   plan: Plan,
   lines: Map<CellId, Int>,  // Where each outside cell is given.
 }
 
-// The network has to hold every export already, since an outside cell mustn't be in one.
-pub fn read_plan(network: Network, document: [u8]) -> PlanFile {
+// The network has to hold every export already, since an outside cell mustn't be in one, and it
+// mustn't have any lookalike names yet.
+pub fn add_plan(edit network: Network, document: [u8]) {
+  found = read_plan(network, document)
+  network.set_plan(found.plan)
+  names.refuse_lookalikes(network) catch e {
+    // The exports' names have been checked, so at least one of these is the plan's.
+    line = found.lines.get(e.second) else found.lines[e.first]
+    fail InvalidFile { message: "line {line}: {e.message}" }
+  }
+}
+
+fn read_plan(network: Network, document: [u8]) -> PlanFile {
   claim if succeeds {
     any GoXml.parse(parsed) returned elements {
       parsed == document and states_just_the_plan(elements, result.plan)
