@@ -232,6 +232,8 @@ pub proof fn working_entries_add_up(first: Network, second: Network, third: Netw
   safe_changes_strand_no_cart(second, third)
 }
 
+// `propose` claims leaves_no_repair, so this shows that the report's reasons for the entries that
+// are left are true.
 pub proof fn no_repair_left_means_mended(network: Network) {
   require leaves_no_repair(network)
   claim are_lists_mended(network)

@@ -2,28 +2,49 @@
 import ./audit { Findings, are_the_findings, audit, is_sound }
 import ./changes { Change, is_difference }
 import ./network { CellId, Link, Network }
-import ./promises { are_lists_mended, can_hand_over, is_safe_change, removes_unknown_on_request }
+import ./promises {
+  can_hand_over, is_safe_change, leaves_no_repair, removes_unknown_on_request,
+  writes_only_working_entries,
+}
 import ./removal { Removal, no_removal }
 import ./renumber { can_resolve }
 import ./repair { repair }
 
 pub data Proposal { changes: List<Change>, after: Network, remaining: Findings }
 
+// The claims come in three groups: what the repair promises, how the proposal describes it, and the
+// harms that mustn't happen. Those last overlap the promises on purpose. They're in plainer terms,
+// so that a slip in promises.stet can't hide one.
 pub fn propose(before: Network, removal: Removal = no_removal) -> Proposal {
+  // 1. The promises.
+
+  // Entries follow a new PCI, no clash is new, fixed cells stay, and nothing changes without cause.
   claim is_safe_change(before, result.after)
-  claim promises.writes_only_working_entries(before, result.after)
-  claim promises.leaves_no_repair(result.after)
-  claim are_lists_mended(result.after) by { promises.no_repair_left_means_mended(result.after) }
+
+  // No entry that's added or updated is in a clash.
+  claim writes_only_working_entries(before, result.after)
+
+  // Just the unknown entries that were asked for go, unless their lists are fixed.
   claim removes_unknown_on_request(before, result.after, removal)
+
+  // No entry is left that could be repaired, and no cell that should move and could.
+  claim leaves_no_repair(result.after)
   claim every id: CellId { not can_resolve(result.after, id) }
+
+  // 2. The description.
+
+  // The changes are exactly the differences, in the order that `between` gives them.
   claim result.changes == changes.between(before, result.after)
-  claim result.remaining == audit(result.after)
   claim every change: Change {
     result.changes.has(change) == is_difference(before, result.after, change)
   }
 
+  // What remains is a full audit of the changed network, which is empty just if that's sound.
+  claim result.remaining == audit(result.after)
   claim are_the_findings(result.after, result.remaining)
   claim (result.remaining.count() == 0) == is_sound(result.after)
+
+  // 3. The harms.
 
   // A station is never left with two entries that it can't tell apart, unless it had just those.
   claim every cell: CellId, a: CellId, b: CellId {
@@ -44,23 +65,21 @@ pub fn propose(before: Network, removal: Removal = no_removal) -> Proposal {
     }
   }
 
-  // No cart loses a way that worked, no entry goes unasked, and a sound network is left alone.
+  // No cart loses a way that worked.
   claim every link: Link {
     if can_hand_over(before, link) { can_hand_over(result.after, link) }
   } by {
     promises.safe_changes_strand_no_cart(before, result.after)
   }
 
-  claim if removal is :retired(cells) {
-    every link, _ in before.entries { result.after.entries.has(link) or cells.has(link.to) }
-  }
-
+  // Without --remove-unknown, no entry is removed unless the user named its cell.
   claim if removal is :retired(cells) {
     every change in result.changes {
       if change is :entry(link, _, none) { cells.has(link.to) }
     }
   }
 
+  // A sound network is left alone.
   claim if is_sound(before) { result.changes.is_empty() and is_sound(result.after) } by {
     promises.safe_changes_leave_sound_networks(before, result.after)
     if result.changes.first() is some(change) { prove is_difference(before, result.after, change) }
