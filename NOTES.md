@@ -20,8 +20,6 @@ None.
 Reading:
 - One invalid export or an invalid plan stops the run before anything is audited. The plan is read last, so a cell that's in both is the plan's error.
 - A station may be spread over several files.
-- An export that isn't in the encoding that it declares is refused.
-- A DOCTYPE or text between tags is refused. Comments, namespaces and schema locations are ignored.
 - Stations' names are checked for garbling like cells'. Only the single characters `Ã`, `Â` and `â` count, and not a letter with a separate accent.
 - The names given to `--retire` are checked after the exports and the plan. The error gives every name that's refused, in sorted order. A name that only fixed lists give is accepted.
 
