@@ -14,7 +14,7 @@ pub data Proposal { changes: List<Change>, after: Network, remaining: Findings }
 
 // The claims come in three groups: what the repair promises, how the proposal describes it, and the
 // harms that mustn't happen. Those last overlap the promises on purpose. They're in plainer terms,
-// so that a slip in promises.stet can't hide one.
+// so that a slip in a promise can't hide one.
 pub fn propose(before: Network, removal: Removal = no_removal) -> Proposal {
   // 1. The promises.
 
