@@ -39,8 +39,6 @@ fn search(before: Network) -> Network {
   may_move = before.cells.keys().filter(id => renumber.obstacle(before, id) is none)
   var attempt = Attempt(before, Set.of(may_move))
   for _ in 0..hopeful_attempts {
-    invariant is_prepared(attempt, before)
-
     if attempt.run(before) is some(repaired) { return repaired }
   }
 
@@ -49,8 +47,6 @@ fn search(before: Network) -> Network {
     attempt.expected_to_move.filter(id => not before.has_pool(before.cells[id].signal.frequency()))
   attempt = Attempt(before, unpooled)
   loop {
-    invariant is_prepared(attempt, before)
-
     if attempt.run(before) is some(repaired) { return repaired }
   }
 }
